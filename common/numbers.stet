@@ -1,0 +1,8 @@
+// The ranges of the numbers that describe a model or a plan. None of them holds a NaN.
+
+pub type Finite = F64 where F64.min_value() <= it <= F64.max_value()
+pub type NonNegative = F64 where 0.0 <= it <= F64.max_value()
+pub type Positive = F64 where 0.0 < it <= F64.max_value()
+
+// The age of something that never happens.
+pub const forever = F64.infinity()

@@ -1,0 +1,62 @@
+const samples: List<Hazard> = [
+  :constant(0.3),
+  :weibull(shape: 2.5, scale: 4.0),
+  :weibull(shape: 0.5, scale: 4.0),
+  :gompertz(rate: 0.01, growth: 0.4),
+  :gompertz(rate: 0.5, growth: -0.2),
+  :gompertz(rate: 0.5, growth: 0.0),
+  :log_logistic(shape: 3.0, median: 2.0),
+]
+
+// The textbook formula for each curve's height, which the package itself never works out.
+fn height(hazard: Hazard, age: F64) -> F64 {
+  match hazard {
+    :constant(rate) => rate
+    :weibull(shape, scale) => shape / scale * (age / scale).pow(shape - 1.0)
+    :gompertz(rate, growth) => rate * (growth * age).exp()
+    :log_logistic(shape, median) => {
+      odds = (age / median).pow(shape)
+      shape / age * odds / (1.0 + odds)
+    }
+  }
+}
+
+test "accumulated risk is the area under the curve" {
+  hazard = samples[each(0..samples.size)]
+  expect hazard.accumulated(0.0) == 0.0
+
+  var area = hazard.accumulated(0.5)
+  for step in 500..8000 {
+    area += height(hazard, (F64(step) + 0.5) / 1000.0) / 1000.0
+    expect hazard.accumulated(F64(step + 1) / 1000.0).is_near(area, 1e-6)
+  }
+}
+
+test "age_at undoes accumulated" {
+  hazard = samples[each(0..samples.size)]
+  for age in [1e-3, 0.5, 1.0, 2.25, 7.0, 30.0] {
+    expect hazard.age_at(hazard.accumulated(age)).is_near(age, age * 1e-11)
+  }
+}
+
+test "tiny and huge risks keep their precision" {
+  expect Hazard.gompertz(1.0, 1e-300).age_at(1e-30) == 1e-30
+  expect Hazard.gompertz(1.0, 1e-300).accumulated(1e-30) == 1e-30
+  expect Hazard.log_logistic(2.0, 1.0).age_at(1e-20).is_near(1e-10, 1e-22)
+  expect Hazard.log_logistic(100.0, 1.0).age_at(1000.0).is_near(F64(10).exp(), 1e-9)
+  expect Hazard.log_logistic(100.0, 1.0).accumulated(F64(10).exp()).is_near(1000.0, 1e-9)
+}
+
+test "a risk that's never reached has no age" {
+  fading = Hazard.gompertz(rate: 0.5, growth: -0.25)
+  expect fading.accumulated(forever) == 2.0
+  expect fading.age_at(1.99) < forever and fading.age_at(2.0) == forever
+  expect Hazard.constant(0.0).accumulated(forever) == 0.0
+  expect Hazard.constant(0.0).age_at(0.1) == forever
+}
+
+test "no curve gives a NaN or a negative number" (hazard: Hazard, number: NonNegative) {
+  for x in [0.0, number, forever] {
+    expect hazard.accumulated(x) >= 0.0 and hazard.age_at(x) >= 0.0
+  }
+}
