@@ -12,3 +12,5 @@ pub type Positive = numbers.Positive
 
 // What's true.
 pub type Hazard = hazard.Hazard
+pub type Point = hazard.Point
+pub type Points = hazard.Points

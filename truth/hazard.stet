@@ -1,5 +1,6 @@
 // Hazard curves, the risk that they accumulate, and its inverse.
 
+import math
 import ../common/numbers { Finite, NonNegative, Positive, forever }
 
 // The risk of an event at each age, per unit of time, among those who haven't had it yet.
@@ -11,6 +12,20 @@ pub type Hazard =
   | gompertz(rate: Positive, growth: Finite)
   // Survival is 1 / (1 + (age / median)^shape).
   | log_logistic(shape: Positive, median: Positive)
+  // The logarithm of the age is normal, with standard deviation sigma.
+  | log_normal(median: Positive, sigma: Positive)
+  // Each point's rate holds until the next point, as in a life table.
+  | steps(Points)
+  // Straight lines join the points, and the last rate holds from then on.
+  | lines(Points)
+  // The risks add up. A falling curve and a rising one make a bathtub.
+  | sum(List<Hazard>)
+
+pub data Point { age: NonNegative, rate: NonNegative }
+
+pub type Points = List<Point>
+  where it.size > 0 and it[0].age == 0.0, "must start at age 0",
+    every i in 1..it.size { it[i - 1].age < it[i].age }, "must be in order of age"
 
 // Returns the area under the curve from birth to this age, which may be infinite. The chance of
 // getting that far without the event is exp(-area).
@@ -22,6 +37,10 @@ pub fn Hazard.accumulated(self, age: F64) -> F64 {
     :weibull(shape, scale) => (age / scale).pow(shape)
     :gompertz(rate, growth) => rate * grown(growth, age)
     :log_logistic(shape, median) => log1p_exp(shape * (age / median).ln())
+    :log_normal(median, sigma) => normal_risk((age / median).ln() / sigma)
+    :steps(points) => area_under(points, age, is_sloped: false)
+    :lines(points) => area_under(points, age, is_sloped: true)
+    :sum(parts) => math.sum_of(parts, part => part.accumulated(age))
   }
 }
 
@@ -35,7 +54,80 @@ pub fn Hazard.age_at(self, risk: F64) -> F64 {
     :weibull(shape, scale) => scale * risk.pow(1.0 / shape)
     :gompertz(rate, growth) => time_to_grow(growth, risk / rate)
     :log_logistic(shape, median) => median * (ln_expm1(risk) / shape).exp()
+    :steps(points) => age_with_area(points, risk, is_sloped: false)
+    :lines(points) => age_with_area(points, risk, is_sloped: true)
+    :log_normal(_, _) | :sum(_) => first_age(0.0, forever, age => @accumulated(age) >= risk)
   }
+}
+
+// Returns the first age after `low` that passes the test, or `high` if none before it does. It
+// halves the count of floats between the two, so it needs at most 64 passes on any scale.
+fn first_age(low: F64, high: F64, is_reached: fn(F64) -> Bool) -> F64 {
+  var before = low.ordered_bits(), after = high.ordered_bits()
+  while before < after and after - before > 1 {
+    decreases after - before
+
+    middle = before + (after - before) / 2
+    if is_reached(F64.from_ordered_bits(middle)) { after = middle } else { before = middle }
+  }
+
+  F64.from_ordered_bits(after)
+}
+
+// The part of a curve from one of its points to the next. The last piece is flat, and never ends.
+data Piece { from: F64, until: F64, first_rate: F64, last_rate: F64 }
+
+fn piece_at(points: [Point], index: Int, is_sloped: Bool) -> Piece {
+  point = points[index]
+  flat = Piece { from: point.age, until: forever, first_rate: point.rate, last_rate: point.rate }
+  next = points.get(index + 1) else return flat
+  Piece { ..flat, until: next.age, last_rate: if is_sloped { next.rate } else { point.rate } }
+}
+
+fn Piece.area_to(self, age: F64) -> F64 {
+  time = age - @from
+  if @first_rate == @last_rate { return flat_area(@first_rate, time) }
+  time * (@first_rate + (@last_rate - @first_rate) * (time / (@until - @from) / 2.0))
+}
+
+fn area_under(points: [Point], age: F64, is_sloped: Bool) -> F64 {
+  var area = 0.0
+  for index, point in points {
+    if point.age >= age { break }
+    piece = piece_at(points, index, is_sloped)
+    area += piece.area_to(min(age, piece.until))
+  }
+
+  area
+}
+
+// The inverse of `area_under`. It adds up the pieces in the same order, so that they round alike.
+fn age_with_area(points: [Point], area: F64, is_sloped: Bool) -> F64 {
+  var before = 0.0
+  for index in 0..points.size {
+    piece = piece_at(points, index, is_sloped)
+    through = before + piece.area_to(piece.until)
+    if through >= area {
+      return first_age(piece.from, piece.until, age => before + piece.area_to(age) >= area)
+    }
+
+    before = through
+  }
+
+  forever
+}
+
+// Returns -ln of the chance that a standard normal number is over z.
+fn normal_risk(z: F64) -> F64 {
+  tail = (z.abs() / 2.0.sqrt()).erfc() / 2.0
+  if z < 0.0 { return -(-tail).log1p() }
+  if z < 35.0 { return -tail.ln() }
+
+  // The tail soon underflows, so this uses its asymptotic series (Abramowitz and Stegun 26.2.12).
+  w = 1.0 / (z * z)
+  z * z / 2.0
+    + (z * math.tau.sqrt()).ln()
+    - (w * (-1.0 + w * (3.0 + w * (-15.0 + w * 105.0)))).log1p()
 }
 
 // A rate of zero adds no risk even over an infinite time, where the product would be NaN.

@@ -1,3 +1,10 @@
+const drawn: Points = [
+  Point { age: 0.0, rate: 0.5 },
+  Point { age: 1.5, rate: 0.1 },
+  Point { age: 3.0, rate: 0.9 },
+  Point { age: 6.0, rate: 0.2 },
+]
+
 const samples: List<Hazard> = [
   :constant(0.3),
   :weibull(shape: 2.5, scale: 4.0),
@@ -6,6 +13,10 @@ const samples: List<Hazard> = [
   :gompertz(rate: 0.5, growth: -0.2),
   :gompertz(rate: 0.5, growth: 0.0),
   :log_logistic(shape: 3.0, median: 2.0),
+  :log_normal(median: 2.0, sigma: 0.8),
+  :steps(drawn),
+  :lines(drawn),
+  :sum([:weibull(shape: 0.5, scale: 9.0), :constant(0.02), :gompertz(rate: 0.001, growth: 0.7)]),
 ]
 
 // The textbook formula for each curve's height, which the package itself never works out.
@@ -18,6 +29,19 @@ fn height(hazard: Hazard, age: F64) -> F64 {
       odds = (age / median).pow(shape)
       shape / age * odds / (1.0 + odds)
     }
+    :log_normal(median, sigma) => {
+      z = (age.ln() - median.ln()) / sigma
+      density = (-z * z / 2.0).exp() / (age * sigma * math.tau.sqrt())
+      density / (0.5 - 0.5 * (z / 2.0.sqrt()).erf())
+    }
+    :steps(points) => points[points.count(point => point.age <= age) - 1].rate
+    :lines(points) => {
+      passed = points.count(point => point.age <= age)
+      left = points[passed - 1]
+      right = points.get(passed) else return left.rate
+      (left.rate * (right.age - age) + right.rate * (age - left.age)) / (right.age - left.age)
+    }
+    :sum(parts) => math.sum_of(parts, part => height(part, age))
   }
 }
 
@@ -53,6 +77,33 @@ test "a risk that's never reached has no age" {
   expect fading.age_at(1.99) < forever and fading.age_at(2.0) == forever
   expect Hazard.constant(0.0).accumulated(forever) == 0.0
   expect Hazard.constant(0.0).age_at(0.1) == forever
+}
+
+test "nothing happens where a drawn curve is zero" {
+  window: Points = [
+    Point { age: 0.0, rate: 0.0 },
+    Point { age: 2.0, rate: 1.0 },
+    Point { age: 3.0, rate: 0.0 },
+  ]
+
+  steps = Hazard.steps(window)
+  expect steps.accumulated(2.0) == 0.0 and steps.accumulated(forever) == 1.0
+  expect steps.age_at(1e-300) > 2.0 and steps.age_at(1.0) == 3.0 and steps.age_at(1.01) == forever
+  expect Hazard.lines(window).accumulated(forever) == 1.5
+  expect Hazard.lines(window).age_at(1.51) == forever
+}
+
+test "points must start at birth and be in order" {
+  expect Points.of([]) is none
+  expect Points.of([drawn[1]]) is none
+  expect Points.of([drawn[0], drawn[2], drawn[1]]) is none
+  expect Points.of([drawn[0], drawn[1], drawn[1]]) is none
+}
+
+test "the log-normal's far tail goes on smoothly" {
+  expect normal_risk(35.0).is_near(normal_risk(F64(35).nextafter(0.0)), 1e-11)
+  expect normal_risk(40.0).is_near(804.608442013754, 1e-9)
+  expect normal_risk(-10.0).is_near(7.619853024160527e-24, 1e-36)
 }
 
 test "no curve gives a NaN or a negative number" (hazard: Hazard, number: NonNegative) {
