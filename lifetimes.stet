@@ -3,14 +3,24 @@
 pub module
 
 import ./common/numbers
+import ./common/problem
 import ./truth/hazard
+import ./truth/traits
 
 // Ranges of numbers. To check one that comes from outside, write `Positive.of(x)`.
 pub type Finite = numbers.Finite
 pub type NonNegative = numbers.NonNegative
 pub type Positive = numbers.Positive
+pub type Probability = numbers.Probability
+
+pub type Problem = problem.Problem
 
 // What's true.
 pub type Hazard = hazard.Hazard
 pub type Point = hazard.Point
 pub type Points = hazard.Points
+pub type Trait = traits.Trait
+pub type Source = traits.Source
+pub type History = traits.History
+pub type Change = traits.Change
+pub type Changes = traits.Changes

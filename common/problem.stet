@@ -1,0 +1,18 @@
+// Why a model or a plan was refused. A single number that's out of range can't get this far, since
+// its type rules it out.
+
+pub type Problem =
+  | empty_range(of: Text)
+  | too_few_histories(of: Text, given: Int)
+  | too_large(what: Text)
+
+Problem is Shown {
+  fn text(self) -> Text {
+    match self {
+      :empty_range(of) => "the range of {of} ends before it starts"
+      :too_few_histories(of, given) =>
+        "{of} is given for only {given.with_noun("subject", "subjects")}"
+      :too_large(what) => "{what} is beyond what a 64-bit float can hold"
+    }
+  }
+}

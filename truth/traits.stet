@@ -1,0 +1,55 @@
+// Traits, or covariates: numbers that differ between subjects and may change as they age.
+
+import ../common/numbers { Finite, NonNegative, Probability }
+import ../common/problem { Problem }
+import ../common/seeds { Seed }
+import ./hazard { Hazard }
+
+pub data Trait { name: Text, source: Source }
+
+// Where each subject's values come from. Traits are drawn independently of each other.
+pub type Source =
+  // 1 with this probability, and otherwise 0.
+  | chance(Probability)
+  | uniform(low: Finite, high: Finite)
+  | normal(mean: Finite, sd: NonNegative)
+  // 0 at first, and 1 from an age that's drawn from this hazard, as when a treatment starts.
+  | switches_on(Hazard)
+  // The subject with id i has item i. Use this for any other design, or for correlated traits.
+  | given(List<History>)
+
+// One subject's values of one trait.
+pub data History { initial: Finite, changes: Changes = [] }
+
+// The trait has this value from this age on.
+pub data Change { age: NonNegative, value: Finite }
+
+pub type Changes = List<Change>
+  where every i in 1..it.size { it[i - 1].age < it[i].age }, "must be in order of age"
+
+pub fn History.value_at(self, age: F64) -> Finite {
+  passed = @changes.partition_point(change => change.age <= age)
+  if passed == 0 { @initial } else { @changes[passed - 1].value }
+}
+
+pub fn draw_history(trait: Trait, id: Size, seed: Seed) -> History fails Problem {
+  match trait.source {
+    :chance(probability) => History {
+      initial: if seed.uniform() < probability { 1.0 } else { 0.0 },
+    }
+    :uniform(low, high) => {
+      if low > high { fail :empty_range(trait.name) }
+      unchanging(trait, low + (high - low) * seed.uniform())
+    }
+    :normal(mean, sd) => unchanging(trait, mean + sd * seed.normal())
+    :switches_on(hazard) => {
+      age = NonNegative.of(hazard.age_at(seed.tolerance())) else return History { initial: 0.0 }
+      History { initial: 0.0, changes: [Change { age, value: 1.0 }] }
+    }
+    :given(histories) => histories.get(id) else fail :too_few_histories(trait.name, histories.size)
+  }
+}
+
+fn unchanging(trait: Trait, value: F64) -> History fails Problem {
+  History { initial: Finite.of(value) else fail :too_large("a value of {trait.name}") }
+}
