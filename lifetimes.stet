@@ -4,6 +4,7 @@ pub module
 
 import ./common/numbers
 import ./common/problem
+import ./truth/cause
 import ./truth/hazard
 import ./truth/traits
 
@@ -16,6 +17,8 @@ pub type Probability = numbers.Probability
 pub type Problem = problem.Problem
 
 // What's true.
+pub type Cause = cause.Cause
+pub type Effect = cause.Effect
 pub type Hazard = hazard.Hazard
 pub type Point = hazard.Point
 pub type Points = hazard.Points

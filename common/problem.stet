@@ -2,6 +2,7 @@
 // its type rules it out.
 
 pub type Problem =
+  | unknown_trait(name: Text)
   | empty_range(of: Text)
   | too_few_histories(of: Text, given: Int)
   | too_large(what: Text)
@@ -9,6 +10,7 @@ pub type Problem =
 Problem is Shown {
   fn text(self) -> Text {
     match self {
+      :unknown_trait(name) => "an effect names {name}, which isn't one of the model's traits"
       :empty_range(of) => "the range of {of} ends before it starts"
       :too_few_histories(of, given) =>
         "{of} is given for only {given.with_noun("subject", "subjects")}"

@@ -1,6 +1,6 @@
 // Traits, or covariates: numbers that differ between subjects and may change as they age.
 
-import ../common/numbers { Finite, NonNegative, Probability }
+import ../common/numbers { Finite, NonNegative, Probability, forever }
 import ../common/problem { Problem }
 import ../common/seeds { Seed }
 import ./hazard { Hazard }
@@ -30,6 +30,12 @@ pub type Changes = List<Change>
 pub fn History.value_at(self, age: F64) -> Finite {
   passed = @changes.partition_point(change => change.age <= age)
   if passed == 0 { @initial } else { @changes[passed - 1].value }
+}
+
+// Returns the age of the first change after this age, or infinity if there's none.
+internal fn History.next_change(self, age: F64) -> F64 {
+  passed = @changes.partition_point(change => change.age <= age)
+  if passed == @changes.size { forever } else { @changes[passed].age }
 }
 
 pub fn draw_history(trait: Trait, id: Size, seed: Seed) -> History fails Problem {
