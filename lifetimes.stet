@@ -5,6 +5,7 @@ pub module
 import ./common/numbers
 import ./common/problem
 import ./truth/cause
+import ./truth/cohort
 import ./truth/hazard
 import ./truth/traits
 
@@ -17,6 +18,7 @@ pub type Probability = numbers.Probability
 pub type Problem = problem.Problem
 
 // What's true.
+pub type Model = cohort.Model
 pub type Cause = cause.Cause
 pub type Effect = cause.Effect
 pub type Hazard = hazard.Hazard
@@ -27,3 +29,6 @@ pub type Source = traits.Source
 pub type History = traits.History
 pub type Change = traits.Change
 pub type Changes = traits.Changes
+pub type Cohort = cohort.Cohort
+pub type Subject = cohort.Subject
+pub type Failure = cohort.Failure

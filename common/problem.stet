@@ -2,6 +2,8 @@
 // its type rules it out.
 
 pub type Problem =
+  | no_causes
+  | duplicate_name(name: Text)
   | unknown_trait(name: Text)
   | empty_range(of: Text)
   | too_few_histories(of: Text, given: Int)
@@ -10,6 +12,8 @@ pub type Problem =
 Problem is Shown {
   fn text(self) -> Text {
     match self {
+      :no_causes => "the model has no causes"
+      :duplicate_name(name) => "the name {name} is used twice"
       :unknown_trait(name) => "an effect names {name}, which isn't one of the model's traits"
       :empty_range(of) => "the range of {of} ends before it starts"
       :too_few_histories(of, given) =>
