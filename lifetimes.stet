@@ -4,6 +4,9 @@ pub module
 
 import ./common/numbers
 import ./common/problem
+import ./observation/outcome
+import ./observation/plan
+import ./observation/study
 import ./truth/cause
 import ./truth/cohort
 import ./truth/hazard
@@ -32,3 +35,12 @@ pub type Changes = traits.Changes
 pub type Cohort = cohort.Cohort
 pub type Subject = cohort.Subject
 pub type Failure = cohort.Failure
+
+// What's seen.
+pub type Plan = plan.Plan
+pub type Entry = plan.Entry
+pub type End = plan.End
+pub type Dropout = plan.Dropout
+pub type Study = study.Study
+pub type Record = study.Record
+pub type Outcome = outcome.Outcome

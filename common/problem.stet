@@ -7,6 +7,7 @@ pub type Problem =
   | unknown_trait(name: Text)
   | empty_range(of: Text)
   | too_few_histories(of: Text, given: Int)
+  | ends_before_entry
   | too_large(what: Text)
 
 Problem is Shown {
@@ -18,6 +19,7 @@ Problem is Shown {
       :empty_range(of) => "the range of {of} ends before it starts"
       :too_few_histories(of, given) =>
         "{of} is given for only {given.with_noun("subject", "subjects")}"
+      :ends_before_entry => "the study ends before the latest age of entry"
       :too_large(what) => "{what} is beyond what a 64-bit float can hold"
     }
   }

@@ -32,6 +32,12 @@ pub fn History.value_at(self, age: F64) -> Finite {
   if passed == 0 { @initial } else { @changes[passed - 1].value }
 }
 
+// Returns the history without the changes that come after this age.
+pub fn History.up_to(self, age: F64) -> History {
+  passed = @changes.partition_point(change => change.age <= age)
+  History { initial: @initial, changes: copy @changes[..passed] }
+}
+
 // Returns the age of the first change after this age, or infinity if there's none.
 internal fn History.next_change(self, age: F64) -> F64 {
   passed = @changes.partition_point(change => change.age <= age)

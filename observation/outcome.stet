@@ -1,0 +1,60 @@
+// What a study learns about one subject's lifetime.
+
+import ../common/numbers { forever }
+import ../truth/cohort { Failure }
+import ./plan { Window }
+
+// Each number is an age, and a cause is a position in the model's causes.
+pub type Outcome =
+  | failed_at(age: F64, cause: Size)
+  // The two unfinished cases. The subject was still working at this age.
+  | dropped_out(last_seen: F64)
+  | outlasted(end: F64)
+
+// The lifetime is over `lower` and at most `upper`, or is equal to both if it was seen exactly.
+pub fn Outcome.lower(self) -> F64 {
+  match self {
+    :failed_at(age, _) | :dropped_out(age) | :outlasted(age) => age
+  }
+}
+
+// This is infinity for an unfinished case.
+pub fn Outcome.upper(self) -> F64 {
+  match self {
+    :failed_at(age, _) => age
+    :dropped_out(_) | :outlasted(_) => forever
+  }
+}
+
+pub fn Outcome.cause(self) -> Size? {
+  match self {
+    :failed_at(_, cause) => cause
+    :dropped_out(_) | :outlasted(_) => none
+  }
+}
+
+pub fn Outcome.is_unfinished(self) -> Bool { @cause() is none }
+
+// Returns what's seen of a subject that's watched all the time.
+pub fn watch(failure: Failure?, window: Window) -> Outcome {
+  claim is_truthful(result, failure)
+  claim result.is_unfinished()
+    == not (failure is some(f) and f.age <= window.end and f.age <= window.dropout)
+
+  if failure is some(f) and f.age <= window.end and f.age <= window.dropout {
+    :failed_at(f.age, f.cause)
+  } else if window.dropout < window.end {
+    :dropped_out(window.dropout)
+  } else {
+    :outlasted(window.end)
+  }
+}
+
+// The outcome's interval contains the true failure time, and any cause that it names is the true
+// one.
+pub spec fn is_truthful(outcome: Outcome, failure: Failure?) -> Bool {
+  match outcome {
+    :failed_at(age, cause) => failure is some(f) and f.age == age and f.cause == cause
+    :dropped_out(age) | :outlasted(age) => if failure is some(f) { age < f.age }
+  }
+}

@@ -1,0 +1,70 @@
+// An observation plan, and the stretch of each subject's life that it watches.
+
+import ../common/numbers { NonNegative, Positive, forever }
+import ../common/problem { Problem }
+import ../common/seeds { Seed }
+import ../truth/hazard { Hazard }
+
+pub data Plan {
+  entry: Entry = :at(0.0),
+  end: End,
+  dropout: Dropout = Dropout {},
+  // Change this to mask the same cohort with other random numbers.
+  replicate: Int = 0,
+}
+
+// The age at which a subject joins the study, if it hasn't failed by then.
+pub type Entry = at(NonNegative) | uniform(low: NonNegative, high: NonNegative)
+
+// The study ends this long after each subject's entry, or when each reaches this age.
+pub type End = after(Positive) | at_age(Positive)
+
+// The risk of dropping out is `rate` times the curve, which goes by the time since entry.
+pub data Dropout { rate: NonNegative = 0.0, curve: Hazard = :constant(1.0) }
+
+// One subject's ages at entry, at the study's end, and at dropout, which may be later than the end.
+pub data Window { entry: F64, end: F64, dropout: F64 }
+  where 0.0 <= entry <= end < forever and entry <= dropout
+
+// Each subject's seed is a child of one of these, so that changing one part of a plan leaves the
+// others' draws alone.
+pub data PlanSeeds { entry: Seed, dropout: Seed }
+
+internal fn Plan.seeds(self, cohort_seed: Int) -> PlanSeeds {
+  seed = Seed(cohort_seed).named("plan").child(@replicate)
+  PlanSeeds { entry: seed.named("entry"), dropout: seed.named("dropout") }
+}
+
+internal fn Plan.validate(self) fails Problem {
+  (earliest, latest) = @entry.range()
+  if earliest > latest { fail :empty_range("entry ages") }
+  if @end_age(latest) < latest { fail :ends_before_entry }
+  if @end_age(latest) == forever { fail :too_large("the age at the study's end") }
+}
+
+// The plan has to be valid.
+internal fn Plan.window(self, seeds: PlanSeeds, id: Size) -> Window {
+  (earliest, latest) = @entry.range()
+  entry = earliest + (latest - earliest) * seeds.entry.child(id).uniform()
+  stay = @dropout.stay(seeds.dropout.child(id).tolerance())
+  Window { entry, end: @end_age(entry), dropout: entry + stay }
+}
+
+fn Entry.range(self) -> (F64, F64) {
+  match self {
+    :at(age) => (age, age)
+    :uniform(low, high) => (low, high)
+  }
+}
+
+fn Plan.end_age(self, entry: F64) -> F64 {
+  match @end {
+    :after(time) => entry + time
+    :at_age(age) => age
+  }
+}
+
+// Returns the time from entry to dropout, or infinity.
+fn Dropout.stay(self, tolerance: F64) -> F64 {
+  if @rate == 0.0 { forever } else { @curve.age_at(tolerance / @rate) }
+}

@@ -1,0 +1,62 @@
+// The observed table: what a study that followed a plan would know about a cohort.
+
+import ../common/problem { Problem }
+import ../truth/cohort { Cohort }
+import ../truth/traits { History }
+import ./outcome { Outcome, is_truthful, watch }
+import ./plan { Plan }
+
+pub type Study {
+  pub readonly plan: Plan,
+  pub readonly cause_names: List<Text>,
+  pub readonly trait_names: List<Text>,
+  // One for each subject that entered, in order of id.
+  pub readonly records: List<Record>,
+  // How many subjects had failed by the age at which they would have entered.
+  pub readonly left_out: Size,
+}
+
+// The traits' histories stop at the last age in the outcome.
+pub data Record { id: Size, entry: F64, outcome: Outcome, traits: List<History> }
+
+// Follows the cohort by this plan. The cohort is only read, so it can be observed again by another.
+pub fn Study.new(cohort: Cohort, take plan: Plan) -> Study fails Problem {
+  claim if succeeds {
+    every record in result.records {
+      record.id < cohort.subjects.size
+        and is_truthful(record.outcome, cohort.subjects[record.id].failure)
+    }
+  }
+
+  claim if succeeds {
+    result.records.size + result.left_out == cohort.subjects.size
+  }
+
+  plan.validate()
+  seeds = plan.seeds(cohort.seed)
+
+  var records = List<Record>(), left_out: Size = 0
+  for id, subject in cohort.subjects {
+    window = plan.window(seeds, id)
+    if subject.lifetime() <= window.entry {
+      left_out += 1
+      continue
+    }
+
+    outcome = watch(subject.failure, window)
+    last_age = if outcome.is_unfinished() { outcome.lower() } else { outcome.upper() }
+    traits = subject.traits.map(history => history.up_to(last_age))
+    records.push(Record { id, entry: window.entry, outcome, traits })
+  }
+
+  Study {
+    plan,
+    cause_names: cohort.cause_names,
+    trait_names: cohort.trait_names,
+    records,
+    left_out,
+  }
+}
+
+// Returns how many records end without a failure.
+pub fn Study.unfinished(self) -> Size { @records.count(record => record.outcome.is_unfinished()) }

@@ -1,0 +1,97 @@
+import ../common/statistics { fits, is_share_near }
+import ../truth/cause { Cause }
+import ../truth/cohort { Model }
+import ../truth/traits { Trait }
+import ./plan { Dropout }
+
+const pumps = Model {
+  causes: [
+    Cause { name: "wear", hazard: :weibull(shape: 2.0, scale: 6.0) },
+    Cause { name: "shock", hazard: :constant(0.05) },
+  ],
+  traits: [Trait { name: "serviced", source: :switches_on(:constant(0.3)) }],
+}
+
+const immortals = Model { causes: [Cause { name: "nothing", hazard: :constant(0.0) }] }
+
+fn survival(age: F64) -> F64 { (-age * age / 36.0 - 0.05 * age).exp() }
+
+test "with nothing to mask them, the true lifetimes are seen" {
+  cohort = pumps.draw(500, seed: 1)
+  study = Study(cohort, Plan { end: :at_age(1000.0) })
+  expect study.left_out == 0 and study.unfinished() == 0
+  for id, subject in cohort.subjects {
+    failure = subject.failure else panic("every pump wears out")
+    expect study.records[id].outcome == :failed_at(failure.age, failure.cause)
+  }
+}
+
+test "those who fail before entry are left out and counted" {
+  cohort = pumps.draw(5000, seed: 2)
+  study = Study(cohort, Plan { entry: :at(3.0), end: :after(2.0) })
+  expect study.left_out == cohort.subjects.count(subject => subject.lifetime() <= 3.0)
+  expect is_share_near(study.left_out, 5000, 1.0 - survival(3.0))
+  expect study.records.all(record => cohort.subjects[record.id].lifetime() > 3.0)
+  expect study.unfinished() == cohort.subjects.count(subject => subject.lifetime() > 5.0)
+}
+
+test "a failure at the very age of entry is left out, and one at the very end is seen" {
+  cohort = pumps.draw(1, seed: 3)
+  failure = cohort.subjects[0].failure else panic("every pump wears out")
+  expect Study(cohort, Plan { entry: :at(failure.age), end: :after(1.0) }).left_out == 1
+  expect Study(cohort, Plan { end: :at_age(failure.age) }).unfinished() == 0
+}
+
+test "entry is uniform, and dropout follows its curve from entry" {
+  dropout = Dropout { rate: 0.5, curve: :weibull(shape: 2.0, scale: 1.0) }
+  plan = Plan { entry: :uniform(2.0, 6.0), end: :after(100.0), dropout }
+  records = Study(immortals.draw(10_000, seed: 4), plan).records
+  expect fits(records.map(record => record.entry), age => (age - 2.0) / 4.0)
+  expect records.all(record => record.outcome is :dropped_out(_))
+
+  stays = records.map(record => record.outcome.lower() - record.entry)
+  expect fits(stays, time => 1.0 - (-0.5 * time * time).exp())
+}
+
+test "a record doesn't show a trait's future" {
+  cohort = pumps.draw(500, seed: 5)
+  for record in Study(cohort, Plan { end: :after(4.0), dropout: Dropout { rate: 0.2 } }).records {
+    changes = cohort.subjects[record.id].traits[0].changes
+    expect record.traits[0].changes
+      == changes.filter(change => change.age <= record.outcome.lower())
+  }
+}
+
+test "a plan's draws repeat, and only a new replicate changes its entries" {
+  cohort = immortals.draw(20, seed: 6)
+  plan = Plan { entry: :uniform(0.0, 1.0), end: :after(9.0), dropout: Dropout { rate: 0.2 } }
+  records = Study(cohort, plan).records
+  expect Study(cohort, plan).records == records
+
+  entries = records.map(record => record.entry)
+  expect Study(cohort, Plan { ..plan, dropout: Dropout {} }).records.map(r => r.entry) == entries
+  expect Study(cohort, Plan { ..plan, replicate: 1 }).records.map(r => r.entry) != entries
+}
+
+test "any plan tells the truth or is refused, and leaves the cohort alone" (plan: Plan, seed: Int) {
+  cohort = pumps.draw(10, seed)
+  study = Study(cohort, plan) catch _ { return }
+  expect cohort.subjects == pumps.draw(10, seed).subjects
+  for record in study.records {
+    lifetime = cohort.subjects[record.id].lifetime()
+    expect record.entry <= record.outcome.lower() <= lifetime <= record.outcome.upper()
+  }
+}
+
+test "a plan that makes no sense is refused" {
+  cohort = pumps.draw(0, seed: 7)
+  expect Study(cohort, Plan { entry: :uniform(2.0, 1.0), end: :after(1.0) }) fails :empty_range(
+    "entry ages"
+  )
+  expect Study(cohort, Plan {
+    entry: :uniform(1.0, 5.0),
+    end: :at_age(4.0),
+  }) fails :ends_before_entry
+
+  expect Study(cohort, Plan { entry: :at(1e308), end: :after(1e308) }) fails :too_large(_)
+}
