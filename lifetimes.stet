@@ -6,6 +6,7 @@ import ./common/numbers
 import ./common/problem
 import ./observation/outcome
 import ./observation/plan
+import ./observation/schedule
 import ./observation/study
 import ./truth/cause
 import ./truth/cohort
@@ -41,6 +42,7 @@ pub type Plan = plan.Plan
 pub type Entry = plan.Entry
 pub type End = plan.End
 pub type Dropout = plan.Dropout
+pub type Inspections = schedule.Inspections
 pub type Study = study.Study
 pub type Record = study.Record
 pub type Outcome = outcome.Outcome

@@ -8,6 +8,7 @@ pub type Problem =
   | empty_range(of: Text)
   | too_few_histories(of: Text, given: Int)
   | ends_before_entry
+  | too_much_jitter
   | too_large(what: Text)
 
 Problem is Shown {
@@ -20,6 +21,7 @@ Problem is Shown {
       :too_few_histories(of, given) =>
         "{of} is given for only {given.with_noun("subject", "subjects")}"
       :ends_before_entry => "the study ends before the latest age of entry"
+      :too_much_jitter => "the inspections' jitter is more than half their period"
       :too_large(what) => "{what} is beyond what a 64-bit float can hold"
     }
   }

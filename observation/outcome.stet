@@ -1,12 +1,17 @@
 // What a study learns about one subject's lifetime.
 
 import ../common/numbers { forever }
+import ../common/problem { Problem }
+import ../common/seeds { Seed }
 import ../truth/cohort { Failure }
 import ./plan { Window }
+import ./schedule { Inspections, Schedule }
 
 // Each number is an age, and a cause is a position in the model's causes.
 pub type Outcome =
   | failed_at(age: F64, cause: Size)
+  // It was working at one inspection, and had failed by the next.
+  | failed_between(after: F64, by: F64, cause: Size)
   // The two unfinished cases. The subject was still working at this age.
   | dropped_out(last_seen: F64)
   | outlasted(end: F64)
@@ -14,21 +19,21 @@ pub type Outcome =
 // The lifetime is over `lower` and at most `upper`, or is equal to both if it was seen exactly.
 pub fn Outcome.lower(self) -> F64 {
   match self {
-    :failed_at(age, _) | :dropped_out(age) | :outlasted(age) => age
+    :failed_at(age, _) | :failed_between(age, _, _) | :dropped_out(age) | :outlasted(age) => age
   }
 }
 
 // This is infinity for an unfinished case.
 pub fn Outcome.upper(self) -> F64 {
   match self {
-    :failed_at(age, _) => age
+    :failed_at(age, _) | :failed_between(_, age, _) => age
     :dropped_out(_) | :outlasted(_) => forever
   }
 }
 
 pub fn Outcome.cause(self) -> Size? {
   match self {
-    :failed_at(_, cause) => cause
+    :failed_at(_, cause) | :failed_between(_, _, cause) => cause
     :dropped_out(_) | :outlasted(_) => none
   }
 }
@@ -50,11 +55,39 @@ pub fn watch(failure: Failure?, window: Window) -> Outcome {
   }
 }
 
+// Returns what's seen at inspections of a subject that was working at entry.
+pub fn inspect(failure: Failure?, window: Window, inspections: Inspections, seed: Seed) -> Outcome
+    fails Problem {
+  claim if succeeds and (if failure is some(f) { window.entry < f.age }) {
+    is_truthful(result, failure)
+  }
+
+  schedule = Schedule(inspections, window.entry, window.end, seed)
+  if failure is some(f) and f.age <= window.end and f.age <= window.dropout {
+    (before, after) = schedule.around(f.age)
+
+    // A subject that leaves first isn't there for the inspection that would have found it. Counting
+    // that failure anyway would make dropout depend on the lifetime.
+    if after <= window.dropout {
+      :failed_between(before, after, f.cause)
+    } else {
+      :dropped_out(before)
+    }
+  } else if window.dropout < window.end {
+    (before, after) = schedule.around(window.dropout)
+    :dropped_out(if after == window.dropout { after } else { before })
+  } else {
+    :outlasted(window.end)
+  }
+}
+
 // The outcome's interval contains the true failure time, and any cause that it names is the true
 // one.
 pub spec fn is_truthful(outcome: Outcome, failure: Failure?) -> Bool {
   match outcome {
     :failed_at(age, cause) => failure is some(f) and f.age == age and f.cause == cause
+    :failed_between(after, by, cause) =>
+      failure is some(f) and after < f.age <= by and f.cause == cause
     :dropped_out(age) | :outlasted(age) => if failure is some(f) { age < f.age }
   }
 }

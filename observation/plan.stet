@@ -4,11 +4,14 @@ import ../common/numbers { NonNegative, Positive, forever }
 import ../common/problem { Problem }
 import ../common/seeds { Seed }
 import ../truth/hazard { Hazard }
+import ./schedule { Inspections }
 
 pub data Plan {
   entry: Entry = :at(0.0),
   end: End,
   dropout: Dropout = Dropout {},
+  // With none, subjects are watched all the time, and failures are seen exactly.
+  inspections: Inspections? = none,
   // Change this to mask the same cohort with other random numbers.
   replicate: Int = 0,
 }
@@ -28,11 +31,15 @@ pub data Window { entry: F64, end: F64, dropout: F64 }
 
 // Each subject's seed is a child of one of these, so that changing one part of a plan leaves the
 // others' draws alone.
-pub data PlanSeeds { entry: Seed, dropout: Seed }
+pub data PlanSeeds { entry: Seed, dropout: Seed, inspections: Seed }
 
 internal fn Plan.seeds(self, cohort_seed: Int) -> PlanSeeds {
   seed = Seed(cohort_seed).named("plan").child(@replicate)
-  PlanSeeds { entry: seed.named("entry"), dropout: seed.named("dropout") }
+  PlanSeeds {
+    entry: seed.named("entry"),
+    dropout: seed.named("dropout"),
+    inspections: seed.named("inspections"),
+  }
 }
 
 internal fn Plan.validate(self) fails Problem {
@@ -40,6 +47,7 @@ internal fn Plan.validate(self) fails Problem {
   if earliest > latest { fail :empty_range("entry ages") }
   if @end_age(latest) < latest { fail :ends_before_entry }
   if @end_age(latest) == forever { fail :too_large("the age at the study's end") }
+  if @inspections is some(inspections) { inspections.validate() }
 }
 
 // The plan has to be valid.

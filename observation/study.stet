@@ -3,7 +3,7 @@
 import ../common/problem { Problem }
 import ../truth/cohort { Cohort }
 import ../truth/traits { History }
-import ./outcome { Outcome, is_truthful, watch }
+import ./outcome { Outcome, inspect, is_truthful, watch }
 import ./plan { Plan }
 
 pub type Study {
@@ -43,7 +43,12 @@ pub fn Study.new(cohort: Cohort, take plan: Plan) -> Study fails Problem {
       continue
     }
 
-    outcome = watch(subject.failure, window)
+    outcome = match plan.inspections {
+      some(inspections) =>
+        inspect(subject.failure, window, inspections, seeds.inspections.child(id))
+      none => watch(subject.failure, window)
+    }
+
     last_age = if outcome.is_unfinished() { outcome.lower() } else { outcome.upper() }
     traits = subject.traits.map(history => history.up_to(last_age))
     records.push(Record { id, entry: window.entry, outcome, traits })

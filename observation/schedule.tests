@@ -1,0 +1,73 @@
+import ../common/statistics { fits, is_share_near }
+import ../truth/cohort { Failure }
+import ./outcome { Outcome, inspect }
+import ./plan { Window }
+
+// The ages of all the inspections that a subject who stayed to the end would have after entry.
+fn all_made(schedule: Schedule) -> List<F64> {
+  var ages = List<F64>(), number = 1
+  while schedule.age_of(number) < schedule.end {
+    if not schedule.is_missed(number) { ages.push(schedule.age_of(number)) }
+    number += 1
+  }
+
+  ages + [schedule.end]
+}
+
+// Lives through the inspections one at a time, as the study's staff would.
+fn plain_outcome(lifetime: F64, window: Window, ages: [F64]) -> Outcome {
+  var last_seen = window.entry
+  for age in ages {
+    if window.dropout < age { return :dropped_out(last_seen) }
+    if lifetime <= age { return :failed_between(last_seen, age, 3) }
+    last_seen = age
+  }
+
+  :outlasted(last_seen)
+}
+
+// Ages are in quarters, so that failures, dropouts and inspections often tie.
+test "the search agrees with living through each inspection" {
+  inspections = Inspections {
+    period: each(0.25, 0.5, 0.75, 9.0),
+    jitter: each(0.0, 0.125),
+    missed: each(0.0, 0.6),
+  }
+
+  for seed in 0..4 {
+    end = 3.0 + F64(seed) / 4.0
+    ages = all_made(Schedule(inspections, 1.0, end, Seed(seed)))
+    for lifetime in List.filled_by(12, i => 1.25 + F64(i) / 4.0) {
+      for dropout in List.filled_by(13, i => 1.0 + F64(i) / 4.0) {
+        window = Window { entry: 1.0, end, dropout }
+        expect inspect(Failure { age: lifetime, cause: 3 }, window, inspections, Seed(seed))
+          == plain_outcome(lifetime, window, ages)
+      }
+    }
+  }
+}
+
+test "inspections come each period after entry, and at the end" {
+  expect all_made(Schedule(Inspections { period: 2.0 }, 1.0, 6.5, Seed(0))) == [3.0, 5.0, 6.5]
+  expect all_made(Schedule(Inspections { period: 0.1 }, 0.0, 0.3, Seed(0))) == [0.1, 0.2, 0.3]
+}
+
+test "jitter is uniform, and the share that's missed is as asked" {
+  inspections = Inspections { period: 2.0, jitter: 0.5, missed: 0.3 }
+  ages = all_made(Schedule(inspections, 0.0, 20_001.0, Seed(1)))
+  expect is_share_near(ages.size - 1, 10_000, 0.7)
+
+  shifts = ages[..ages.size - 1].map(age => age - (age / 2.0).round() * 2.0)
+  expect fits(shifts, shift => shift + 0.5)
+}
+
+test "a trillion inspections take no time, and more than a float can count are refused" {
+  (before, after) = Schedule(Inspections { period: 1e-12 }, 0.0, 1.0, Seed(2)).around(0.4)
+  expect (after - before).is_near(1e-12, 1e-15)
+  expect Schedule(Inspections { period: 1e-20 }, 0.0, 1.0, Seed(2)) fails :too_large(_)
+}
+
+test "inspections can't overtake each other" {
+  expect Inspections { period: 1.0, jitter: 0.5 }.validate() succeeds
+  expect Inspections { period: 1.0, jitter: 0.51 }.validate() fails :too_much_jitter
+}
