@@ -43,6 +43,7 @@ pub fn Outcome.is_unfinished(self) -> Bool { @cause() is none }
 // Returns what's seen of a subject that's watched all the time.
 pub fn watch(failure: Failure?, window: Window) -> Outcome {
   claim is_truthful(result, failure)
+  claim if (if failure is some(f) { window.entry < f.age }) { is_complete(result, failure, window) }
   claim result.is_unfinished()
     == not (failure is some(f) and f.age <= window.end and f.age <= window.dropout)
 
@@ -59,7 +60,7 @@ pub fn watch(failure: Failure?, window: Window) -> Outcome {
 pub fn inspect(failure: Failure?, window: Window, inspections: Inspections, seed: Seed) -> Outcome
     fails Problem {
   claim if succeeds and (if failure is some(f) { window.entry < f.age }) {
-    is_truthful(result, failure)
+    is_truthful(result, failure) and is_complete(result, failure, window)
   }
 
   schedule = Schedule(inspections, window.entry, window.end, seed)
@@ -89,5 +90,30 @@ pub spec fn is_truthful(outcome: Outcome, failure: Failure?) -> Bool {
     :failed_between(after, by, cause) =>
       failure is some(f) and after < f.age <= by and f.cause == cause
     :dropped_out(age) | :outlasted(age) => if failure is some(f) { age < f.age }
+  }
+}
+
+// The study reports nothing from outside the time that it had the subject, and doesn't overlook the
+// failure of one that stayed to the end.
+pub spec fn is_complete(outcome: Outcome, failure: Failure?, window: Window) -> Bool {
+  last = if outcome.is_unfinished() { outcome.lower() } else { outcome.upper() }
+  window.entry <= outcome.lower()
+    and last <= window.end
+    and last <= window.dropout
+    and if failure is some(f) and f.age <= window.end <= window.dropout {
+      not outcome.is_unfinished()
+    }
+}
+
+// Callers and the CSV tables read an outcome through these methods, so the rule has to reach them.
+pub proof fn methods_are_truthful(outcome: Outcome, failure: Failure) {
+  require is_truthful(outcome, failure)
+
+  claim outcome.lower() < failure.age <= outcome.upper()
+    or outcome.lower() == failure.age == outcome.upper()
+  claim if outcome.cause() is some(cause) {
+    cause == failure.cause
+  } else {
+    outcome.upper() == forever
   }
 }

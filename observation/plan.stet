@@ -52,10 +52,16 @@ internal fn Plan.validate(self) fails Problem {
 
 // The plan has to be valid.
 internal fn Plan.window(self, seeds: PlanSeeds, id: Size) -> Window {
-  (earliest, latest) = @entry.range()
-  entry = earliest + (latest - earliest) * seeds.entry.child(id).uniform()
+  claim identical(result.entry, @entry_age(seeds, id))
+
+  entry = @entry_age(seeds, id)
   stay = @dropout.stay(seeds.dropout.child(id).tolerance())
   Window { entry, end: @end_age(entry), dropout: entry + stay }
+}
+
+internal fn Plan.entry_age(self, seeds: PlanSeeds, id: Size) -> F64 {
+  (earliest, latest) = @entry.range()
+  earliest + (latest - earliest) * seeds.entry.child(id).uniform()
 }
 
 fn Entry.range(self) -> (F64, F64) {

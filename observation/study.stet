@@ -3,8 +3,8 @@
 import ../common/problem { Problem }
 import ../truth/cohort { Cohort }
 import ../truth/traits { History }
-import ./outcome { Outcome, inspect, is_truthful, watch }
-import ./plan { Plan }
+import ./outcome { Outcome, inspect, is_complete, is_truthful, watch }
+import ./plan { Plan, Window }
 
 pub type Study {
   pub readonly plan: Plan,
@@ -20,12 +20,25 @@ pub type Study {
 pub data Record { id: Size, entry: F64, outcome: Outcome, traits: List<History> }
 
 // Follows the cohort by this plan. The cohort is only read, so it can be observed again by another.
-pub fn Study.new(cohort: Cohort, take plan: Plan) -> Study fails Problem {
+pub fn Study.new(cohort: Cohort, plan: Plan) -> Study fails Problem {
+  // Every record tells the truth about its own subject.
   claim if succeeds {
     every record in result.records {
       record.id < cohort.subjects.size
         and is_truthful(record.outcome, cohort.subjects[record.id].failure)
+        and is_complete(
+          record.outcome,
+          cohort.subjects[record.id].failure,
+          window_of(cohort, plan, record.id),
+        )
+        and record.entry == window_of(cohort, plan, record.id).entry
     }
+  }
+
+  // The table has each subject that was working at entry, once, and the rest are counted.
+  claim if succeeds {
+    result.records.map(record => Int(record.id))
+      == range_list(0, cohort.subjects.size).filter(id => enters(cohort, plan, id))
   }
 
   claim if succeeds {
@@ -37,7 +50,11 @@ pub fn Study.new(cohort: Cohort, take plan: Plan) -> Study fails Problem {
 
   var records = List<Record>(), left_out: Size = 0
   for id, subject in cohort.subjects {
+    invariant records.map(record => Int(record.id))
+      == range_list(0, id).filter(earlier => enters(cohort, plan, earlier))
+
     window = plan.window(seeds, id)
+    prove enters(cohort, plan, id) == not (subject.lifetime() <= window.entry)
     if subject.lifetime() <= window.entry {
       left_out += 1
       continue
@@ -65,3 +82,14 @@ pub fn Study.new(cohort: Cohort, take plan: Plan) -> Study fails Problem {
 
 // Returns how many records end without a failure.
 pub fn Study.unfinished(self) -> Size { @records.count(record => record.outcome.is_unfinished()) }
+
+spec fn window_of(cohort: Cohort, plan: Plan, id: Size) -> Window {
+  plan.window(plan.seeds(cohort.seed), id)
+}
+
+spec fn enters(cohort: Cohort, plan: Plan, id: Int) -> Bool {
+  0 <= id < cohort.subjects.size
+    and if cohort.subjects[id].failure is some(failure) {
+      plan.entry_age(plan.seeds(cohort.seed), id) < failure.age
+    }
+}
