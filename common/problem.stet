@@ -9,6 +9,9 @@ pub type Problem =
   | too_few_histories(of: Text, given: Int)
   | ends_before_entry
   | too_much_jitter
+  | nobody_entered
+  | share_out_of_reach(lowest: F64, highest: F64)
+  | dropout_too_abrupt
   | too_large(what: Text)
 
 Problem is Shown {
@@ -22,6 +25,10 @@ Problem is Shown {
         "{of} is given for only {given.with_noun("subject", "subjects")}"
       :ends_before_entry => "the study ends before the latest age of entry"
       :too_much_jitter => "the inspections' jitter is more than half their period"
+      :nobody_entered => "no subject entered the study, so it has no share of unfinished cases"
+      :share_out_of_reach(lowest, highest) =>
+        "dropout can only give a share of unfinished cases from {lowest} to {highest}"
+      :dropout_too_abrupt => "the dropout curve is so steep that no rate gives that share"
       :too_large(what) => "{what} is beyond what a 64-bit float can hold"
     }
   }

@@ -64,6 +64,16 @@ internal fn Plan.entry_age(self, seeds: PlanSeeds, id: Size) -> F64 {
   earliest + (latest - earliest) * seeds.entry.child(id).uniform()
 }
 
+internal fn Plan.with_dropout_rate(self, rate: NonNegative) -> Plan {
+  Plan { ..self, dropout: Dropout { ..@dropout, rate } }
+}
+
+// Returns the highest dropout rate at which this subject stays for this long, or infinity.
+internal fn Plan.rate_limit(self, seeds: PlanSeeds, id: Size, stay: F64) -> F64 {
+  exposure = @dropout.curve.accumulated(stay)
+  if exposure == 0.0 { forever } else { seeds.dropout.child(id).tolerance() / exposure }
+}
+
 fn Entry.range(self) -> (F64, F64) {
   match self {
     :at(age) => (age, age)

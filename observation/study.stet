@@ -1,10 +1,12 @@
 // The observed table: what a study that followed a plan would know about a cohort.
 
+import ../common/numbers { Probability }
 import ../common/problem { Problem }
 import ../truth/cohort { Cohort }
 import ../truth/traits { History }
 import ./outcome { Outcome, inspect, is_complete, is_truthful, watch }
 import ./plan { Plan, Window }
+import ./tuning { nearest_count, rate_for }
 
 pub type Study {
   pub readonly plan: Plan,
@@ -21,6 +23,8 @@ pub data Record { id: Size, entry: F64, outcome: Outcome, traits: List<History> 
 
 // Follows the cohort by this plan. The cohort is only read, so it can be observed again by another.
 pub fn Study.new(cohort: Cohort, plan: Plan) -> Study fails Problem {
+  claim if succeeds { identical(result.plan, plan) }
+
   // Every record tells the truth about its own subject.
   claim if succeeds {
     every record in result.records {
@@ -78,6 +82,37 @@ pub fn Study.new(cohort: Cohort, plan: Plan) -> Study fails Problem {
     records,
     left_out,
   }
+}
+
+// Follows the cohort by this plan, but with the dropout rate that leaves this share of the records
+// unfinished, to the nearest whole record. The study's `plan` has that rate.
+pub fn Study.tuned(cohort: Cohort, plan: Plan, unfinished_share: Probability) -> Study
+    fails Problem {
+  claim if succeeds {
+    result.unfinished() == nearest_count(unfinished_share, result.records.size)
+  }
+
+  // It's an ordinary study, so all that's claimed above holds of it.
+  claim if succeeds {
+    identical(result, Study(cohort, plan.with_dropout_rate(result.plan.dropout.rate)))
+  }
+
+  full = Study(cohort, plan.with_dropout_rate(0.0))
+  seeds = plan.seeds(cohort.seed)
+  limits = full.records.filter_map(record => {
+    if record.outcome.is_unfinished() { return none }
+    plan.rate_limit(seeds, record.id, stay: record.outcome.upper() - record.entry)
+  })
+
+  rate = rate_for(unfinished_share, full.records.size, limits)
+  study = Study(cohort, plan.with_dropout_rate(rate))
+
+  // Limits that round to the same number can't be told apart by any rate.
+  if study.unfinished() != nearest_count(unfinished_share, study.records.size) {
+    fail :dropout_too_abrupt
+  }
+
+  study
 }
 
 // Returns how many records end without a failure.

@@ -1,0 +1,75 @@
+import ../common/statistics { is_share_near }
+import ../truth/cause { Cause }
+import ../truth/cohort { Model }
+import ../truth/hazard { Hazard, Point }
+import ./plan { Dropout, Plan }
+import ./schedule { Inspections }
+import ./study { Study }
+
+const lamps = Model { causes: [Cause { name: "burnout", hazard: :constant(1.0) }] }
+
+test "every count within reach is met exactly" {
+  curve = each(Hazard.constant(1.0), :weibull(shape: 3.0, scale: 2.0), :log_normal(1.0, 0.5))
+  inspections: Inspections? = each(none, Inspections { period: 0.4, jitter: 0.1, missed: 0.2 })
+  plan = Plan {
+    entry: :uniform(0.0, 1.0),
+    end: :after(2.0),
+    dropout: Dropout { curve },
+    inspections,
+  }
+
+  cohort = lamps.draw(80, seed: 1)
+  full = Study(cohort, plan)
+  for count in full.unfinished()..=full.records.size {
+    study = Study.tuned(cohort, plan, F64(count) / F64(full.records.size))
+    expect study.unfinished() == count and study.left_out == full.left_out
+    expect study.plan == Plan { ..plan, dropout: Dropout { rate: study.plan.dropout.rate, curve } }
+    expect Study(cohort, study.plan).records == study.records
+  }
+}
+
+test "the tuned rate is the theory's, and carries over to another cohort" {
+  // With constant risks, the share that drops out is rate / (rate + 1).
+  plan = Plan { end: :after(100.0), dropout: Dropout { rate: 50.0 } }
+  tuned = Study.tuned(lamps.draw(40_000, seed: 2), plan, 0.2).plan
+  expect tuned.dropout.rate.is_near(0.25, 0.01)
+  expect is_share_near(Study(lamps.draw(4000, seed: 3), tuned).unfinished(), 4000, 0.2)
+}
+
+test "a share is rounded to the nearest whole subject" {
+  cohort = lamps.draw(10, seed: 4)
+  plan = Plan { end: :after(100.0) }
+  expect Study.tuned(cohort, plan, 0.04).unfinished() == 0
+  expect Study.tuned(cohort, plan, 0.34).unfinished() == 3
+  expect Study.tuned(cohort, plan, 0.36).unfinished() == 4
+}
+
+test "a share out of reach is refused, with the range that's possible" {
+  // Nobody can drop out in the first 0.5, so the failures before then can't be hidden.
+  curve = Hazard.steps([Point { age: 0.0, rate: 0.0 }, Point { age: 0.5, rate: 1.0 }])
+  plan = Plan { end: :after(1.0), dropout: Dropout { curve } }
+  cohort = lamps.draw(100, seed: 5)
+  _ = Study.tuned(cohort, plan, each(0.1, 0.9)) catch :share_out_of_reach(lowest, highest) {
+    expect lowest == F64(cohort.subjects.count(subject => subject.lifetime() > 1.0)) / 100.0
+    expect highest == F64(cohort.subjects.count(subject => subject.lifetime() > 0.5)) / 100.0
+    return
+  }
+
+  panic("the share was accepted")
+}
+
+test "an empty table has no share" {
+  plan = Plan { entry: :at(1000.0), end: :after(1.0) }
+  expect Study.tuned(lamps.draw(each(0, 10), seed: 6), plan, 0.5) fails :nobody_entered
+}
+
+test "a curve too steep to tune is refused" {
+  // The accumulated risk overflows for almost everyone, so that any rate hides them all.
+  plan = Plan { end: :after(100.0), dropout: Dropout { curve: :gompertz(rate: 1.0, growth: 1e6) } }
+  expect Study.tuned(lamps.draw(10, seed: 7), plan, 0.5) fails :dropout_too_abrupt
+}
+
+test "any plan is tuned or refused, with no panic" (plan: Plan, share: Probability, seed: Int) {
+  study = Study.tuned(lamps.draw(10, seed), plan, share) catch _ { return }
+  expect F64(study.unfinished()).is_near(share * F64(study.records.size), 0.5)
+}
