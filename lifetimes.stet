@@ -2,6 +2,9 @@
 
 pub module
 
+part tables
+
+import csv
 import ./common/numbers
 import ./common/problem
 import ./observation/outcome

@@ -12,6 +12,7 @@ pub type Problem =
   | nobody_entered
   | share_out_of_reach(lowest: F64, highest: F64)
   | dropout_too_abrupt
+  | column_taken(name: Text)
   | too_large(what: Text)
 
 Problem is Shown {
@@ -29,6 +30,7 @@ Problem is Shown {
       :share_out_of_reach(lowest, highest) =>
         "dropout can only give a share of unfinished cases from {lowest} to {highest}"
       :dropout_too_abrupt => "the dropout curve is so steep that no rate gives that share"
+      :column_taken(name) => "the trait {name} has the name of another column in the table"
       :too_large(what) => "{what} is beyond what a 64-bit float can hold"
     }
   }

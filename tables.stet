@@ -1,0 +1,89 @@
+// The true and observed records as CSV, for R, pandas and the like. Numbers are written with all
+// their digits, since rounding could move a lifetime out of its interval.
+
+part of lifetimes
+
+// Returns a row for each subject: id, lifetime, cause, and each trait's value at birth.
+pub fn true_csv(truth: Cohort) -> Text fails Problem {
+  var out = with_header(["id", "lifetime", "cause"], truth.trait_names)
+  for id, subject in truth.subjects {
+    out.write_cell("{id}")
+    out.write_cell(number_cell(subject.lifetime()))
+    out.write_cell(cause_cell(subject.failure?.cause, truth.cause_names))
+    for history in subject.traits { out.write_cell(number_cell(history.value_at(0.0))) }
+    out.end_row()
+  }
+
+  out.take_text()
+}
+
+// Returns a row for each record: id, entry, lower, upper, outcome, cause, and each trait's value at
+// entry.
+pub fn observed_csv(seen: Study) -> Text fails Problem {
+  var out = with_header(["id", "entry", "lower", "upper", "outcome", "cause"], seen.trait_names)
+  for record in seen.records {
+    out.write_cell("{record.id}")
+    out.write_cell(number_cell(record.entry))
+    out.write_cell(number_cell(record.outcome.lower()))
+    out.write_cell(number_cell(record.outcome.upper()))
+    out.write_cell(record.outcome.name)
+    out.write_cell(cause_cell(record.outcome.cause(), seen.cause_names))
+    for history in record.traits { out.write_cell(number_cell(history.value_at(record.entry))) }
+    out.end_row()
+  }
+
+  out.take_text()
+}
+
+// Returns a row for each change in a trait after birth: id, trait, age and the new value.
+pub fn true_changes_csv(truth: Cohort) -> Text {
+  var out = changes_writer()
+  for id, subject in truth.subjects {
+    write_changes(edit out, id, truth.trait_names, subject.traits, after: 0.0)
+  }
+
+  out.take_text()
+}
+
+// Returns the same for each change from a record's entry to the last age in its outcome.
+pub fn observed_changes_csv(seen: Study) -> Text {
+  var out = changes_writer()
+  for record in seen.records {
+    write_changes(edit out, record.id, seen.trait_names, record.traits, after: record.entry)
+  }
+
+  out.take_text()
+}
+
+fn with_header(columns: [Text], trait_names: [Text]) -> csv.Writer fails Problem {
+  // A reader that finds columns by name would take one for the other.
+  if trait_names.first_where(name => columns.has(name)) is some(name) { fail :column_taken(name) }
+
+  var out = csv.Writer.for_programs(',', line_ending: :lf)
+  out.write_row(columns + trait_names)
+  out
+}
+
+fn changes_writer() -> csv.Writer {
+  var out = csv.Writer.for_programs(',', line_ending: :lf)
+  out.write_row(["id", "trait", "age", "value"])
+  out
+}
+
+fn write_changes(edit out: csv.Writer, id: Size, names: [Text], histories: [History], after: F64) {
+  for index, history in histories {
+    for change in history.changes {
+      if change.age <= after { continue }
+      out.write_row(["{id}", names[index], number_cell(change.age), number_cell(change.value)])
+    }
+  }
+}
+
+// R and pandas both read this spelling of infinity.
+fn number_cell(number: F64) -> Text {
+  if number == numbers.forever { "Inf" } else { "{number}" }
+}
+
+fn cause_cell(position: Size?, names: [Text]) -> Text {
+  if position is some(at) { names[at] } else { "" }
+}
