@@ -16,7 +16,16 @@ pub data Inspections {
 }
 
 // One subject's inspections. Number 0 is at entry, and `closing` is at the end.
-pub type Schedule { inspections: Inspections, entry: F64, end: F64, closing: Size, seed: Seed }
+// Misses are drawn for a block of numbers at a time. On average a block has one or two that are
+// made, so a search only looks at a few blocks, even if nearly all are missed.
+pub type Schedule {
+  inspections: Inspections,
+  entry: F64,
+  end: F64,
+  closing: Size,
+  block_size: Size where it > 0,
+  seed: Seed,
+}
 
 // Past 2^53, a float can't tell one inspection's number from the next.
 const max_inspections = 1 << 53
@@ -31,8 +40,11 @@ pub fn Schedule.new(inspections: Inspections, entry: F64, end: F64, seed: Seed) 
   periods = ((end - entry) / inspections.period).ceil().to_int(0, max_inspections)
     else fail :too_large("the number of inspections")
 
+  block_size = (1.0 / (1.0 - inspections.missed)).ceil().to_int(1, max_inspections)
+    else panic("a float under 1 is at least 2^-53 under it")
+
   // Number `periods` is due at or after the end, but may come early.
-  Schedule { inspections, entry, end, closing: periods + 1, seed }
+  Schedule { inspections, entry, end, closing: periods + 1, block_size, seed }
 }
 
 // Returns the ages of the last inspection that's made before this age, and of the next one. The age
@@ -52,23 +64,39 @@ pub fn Schedule.around(self, age: F64) -> (F64, F64) {
   (@last_made(before, age), @next_made(after, age))
 }
 
-// These two test each age as well, so that the claims above hold however the ages are rounded.
+// These two test each age, so that the claims above hold however the ages are rounded.
 fn Schedule.last_made(self, number: Int, age: F64) -> F64 {
-  for earlier in reverse 1..=number {
-    made = @age_of(earlier)
-    if not @is_missed(earlier) and @entry <= made < age { return made }
+  for block in reverse 0..=number / @block_size {
+    if @made_in(block).last_where(made => @entry <= made < age) is some(made) { return made }
   }
 
   @entry
 }
 
 fn Schedule.next_made(self, number: Int, age: F64) -> F64 {
-  for later in number..@closing {
-    made = @age_of(later)
-    if not @is_missed(later) and age <= made <= @end { return made }
+  for block in number / @block_size..=@closing / @block_size {
+    if @made_in(block).first_where(made => age <= made <= @end) is some(made) { return made }
   }
 
   @end
+}
+
+// Returns the ages of a block's inspections that aren't missed, apart from the first and the
+// closing one. It skips each run of misses in one draw, since the length of a run is geometric.
+fn Schedule.made_in(self, block: Int) -> List<F64> {
+  seed = @seed.child(2 * block + 1)
+  limit = min((block + 1) * @block_size, @closing)
+  var ages = List<F64>(), number = max(block * @block_size, 1)
+  while number < limit {
+    decreases limit - number
+
+    misses = (seed.child(number).tolerance() / -@inspections.missed.ln()).floor()
+    number += misses.to_int(0, limit - number - 1) else break
+    ages.push(@age_of(number))
+    number += 1
+  }
+
+  ages
 }
 
 // One that would come after the end is the closing one.
@@ -76,8 +104,4 @@ fn Schedule.age_of(self, number: Int) -> F64 {
   Inspections { period, jitter, .. } = @inspections
   shift = jitter / period * (2.0 * @seed.child(2 * number).uniform() - 1.0)
   min(@entry + period * (F64(number) + shift), @end)
-}
-
-fn Schedule.is_missed(self, number: Int) -> Bool {
-  @seed.child(2 * number + 1).uniform() < @inspections.missed
 }

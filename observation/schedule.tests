@@ -5,13 +5,9 @@ import ./plan { Window }
 
 // The ages of all the inspections that a subject who stayed to the end would have after entry.
 fn all_made(schedule: Schedule) -> List<F64> {
-  var ages = List<F64>(), number = 1
-  while schedule.age_of(number) < schedule.end {
-    if not schedule.is_missed(number) { ages.push(schedule.age_of(number)) }
-    number += 1
-  }
-
-  ages + [schedule.end]
+  var ages = List<F64>()
+  for block in 0..=schedule.closing { ages += schedule.made_in(block) }
+  ages.filter(age => age < schedule.end) + [schedule.end]
 }
 
 // Lives through the inspections one at a time, as the study's staff would.
@@ -59,6 +55,29 @@ test "jitter is uniform, and the share that's missed is as asked" {
 
   shifts = ages[..ages.size - 1].map(age => age - (age / 2.0).round() * 2.0)
   expect fits(shifts, shift => shift + 0.5)
+}
+
+test "inspections are missed independently of each other" {
+  missed = each(0.3, 0.8)
+  ages = all_made(Schedule(Inspections { period: 1.0, missed }, 0.0, 20_000.0, Seed(3)))
+  gaps = List.filled_by(ages.size - 2, i => ages[i + 1] - ages[i])
+  for run in 0..6 {
+    expect is_share_near(
+      gaps.count(gap => gap == F64(run + 1)),
+      gaps.size,
+      (1.0 - missed) * missed.powi(run),
+    )
+  }
+}
+
+test "a search is quick when nearly every inspection is missed" {
+  rare = Inspections { period: 0.4836913621693253, missed: 0.9999999999999999 }
+  expect Schedule(rare, 0.5, 1e9, Seed(4)).around(5e8) == (0.5, 1e9)
+
+  // One in 2^40 is made, so the wait for the next is exponential, with a mean of 1.
+  sparse = Inspections { period: 2.0.powi(-40), missed: 1.0 - 2.0.powi(-40) }
+  waits = List.filled_by(2000, seed => Schedule(sparse, 0.0, 100.0, Seed(seed)).around(7.3).1 - 7.3)
+  expect fits(waits, wait => 1.0 - (-wait).exp())
 }
 
 test "a trillion inspections take no time, and more than a float can count are refused" {
