@@ -17,3 +17,19 @@
 5. Lifetimes and causes follow the hazards and traits that I described.
 6. The same model, plan and seed give me the same data again.
 7. Tuning gives me the share of unfinished cases that I asked for, or tells me that it can't.
+
+## Other rules
+- A lifetime is always over 0. One too long for a 64-bit float counts as never failing.
+- If two causes strike at the same age, the one that's listed first wins.
+- A failure at the very age of entry is left out. One at the very age of an inspection, of dropout or
+  of the study's end counts as coming first.
+- A subject that drops out before its first inspection stays in the table, last seen at entry.
+- Effects of one trait whose ages overlap multiply. An effect holds from `from` up to, but not at,
+  `until`.
+- Traits don't depend on failure, so a history can go on past it. A record's histories run to the
+  last age in its outcome, with their exact ages of change. Stopping them at the failure would give
+  away its place in the interval.
+- Traits that scale a risk by more than exp(705) or less than exp(-705) are refused, as are more than
+  2^53 inspections of one subject.
+- Tuning ignores the rate that the plan came with, and rounds half a record up.
+- Renaming a cause or a trait changes its random numbers. Reordering them doesn't.

@@ -1,4 +1,12 @@
-// Draws lifetimes from age-dependent risks with competing causes.
+// Draws lifetimes from age-dependent risks with competing causes, and then masks them by late
+// entry, dropout and periodic inspection, to give study data whose truth is known.
+//
+//     model = Model { causes: [Cause { name: "wear", hazard: :weibull(shape: 3.0, scale: 8.0) }] }
+//     cohort = model.draw(1000, seed: 1)          // the true records
+//     plan = Plan { end: :after(10.0), inspections: Inspections { period: 0.5 } }
+//     study = Study(cohort, plan)                 // the observed records
+//     tuned = Study.tuned(cohort, plan, 0.4)      // the same, with 40% left unfinished by dropout
+//     text = lifetimes.observed_csv(tuned)
 
 pub module
 
