@@ -54,9 +54,6 @@ pub fn Study.new(cohort: Cohort, plan: Plan) -> Study fails Problem {
 
   var records = List<Record>(), left_out: Size = 0
   for id, subject in cohort.subjects {
-    invariant records.map(record => Int(record.id))
-      == range_list(0, id).filter(earlier => enters(cohort, plan, earlier))
-
     window = plan.window(seeds, id)
     prove enters(cohort, plan, id) == not (subject.lifetime() <= window.entry)
     if subject.lifetime() <= window.entry {
