@@ -23,7 +23,9 @@ pub data Record { id: Size, entry: F64, outcome: Outcome, traits: List<History> 
 
 // Follows the cohort by this plan. The cohort is only read, so it can be observed again by another.
 pub fn Study.new(cohort: Cohort, plan: Plan) -> Study fails Problem {
-  claim if succeeds { identical(result.plan, plan) }
+  claim if succeeds {
+    identical(result.plan, plan) and result.cause_names == cohort.cause_names
+  }
 
   // Every record tells the truth about its own subject.
   claim if succeeds {

@@ -35,6 +35,7 @@ pub fn Subject.lifetime(self) -> F64 {
 // Draws this many subjects. A larger cohort from the same seed starts with the same ones.
 pub fn Model.draw(self, count: Size, seed: Int) -> Cohort fails Problem {
   claim if succeeds { result.subjects.size == count }
+  claim if succeeds { result.cause_names == @causes.map(cause => cause.name) }
 
   if @causes.is_empty() { fail :no_causes }
   cause_names = distinct(@causes.map(cause => cause.name))
