@@ -110,8 +110,8 @@ effect of an unknown trait, fail with a `Problem` that says what's wrong.
 A seed repeats its data, and a larger cohort starts with the same subjects. Each cause, trait and part
 of a plan has its own random numbers, so changing one leaves the others' alone.
 
-With two causes, a million subjects take about a second to draw, and another to tune and observe. A
-log-normal or summed hazard is inverted by search, which makes drawing take up to ten seconds.
+With two causes, a million subjects take about a second to draw, and one or two more to tune and
+observe. A log-normal or summed hazard is inverted by search, and then drawing takes about ten.
 
 ## What's proved, and what's tested
 Proved, of every cohort and study that's returned:

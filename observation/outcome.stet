@@ -31,6 +31,7 @@ pub fn Outcome.upper(self) -> F64 {
   }
 }
 
+// This is none for an unfinished case.
 pub fn Outcome.cause(self) -> Size? {
   match self {
     :failed_at(_, cause) | :failed_between(_, _, cause) => cause

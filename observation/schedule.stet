@@ -30,7 +30,7 @@ pub type Schedule {
 // Past 2^53, a float can't tell one inspection's number from the next.
 const max_inspections = 1 << 53
 
-pub fn Inspections.validate(self) fails Problem {
+internal fn Inspections.validate(self) fails Problem {
   // With any more, inspections could overtake each other.
   if @jitter / @period > 0.5 { fail :too_much_jitter }
 }

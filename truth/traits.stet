@@ -27,6 +27,7 @@ pub data Change { age: NonNegative, value: Finite }
 pub type Changes = List<Change>
   where every i in 1..it.size { it[i - 1].age < it[i].age }, "must be in order of age"
 
+// Returns the value that's in force at this age.
 pub fn History.value_at(self, age: F64) -> Finite {
   passed = @changes.partition_point(change => change.age <= age)
   if passed == 0 { @initial } else { @changes[passed - 1].value }
