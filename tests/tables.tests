@@ -1,0 +1,119 @@
+// The CSV tables as a reader gets them, with several subjects, causes and traits.
+
+import csv
+import lifetimes {
+  Cause, Change, Dropout, Effect, History, Inspections, Model, Plan, Point, Study, Trait,
+}
+
+// This strikes the moment that the trait becomes 1, and otherwise never, whatever the seed.
+fn set_off_by(name: Str, trait: Str) -> Cause {
+  hazard = lifetimes.Hazard.steps([Point { age: 0.0, rate: 1e-100 }, Point { age: 9.0, rate: 0.0 }])
+  Cause { name, hazard, effects: [Effect { trait, ratio: 1e200 }] }
+}
+
+fn on_from(age: F64) -> History {
+  History { initial: 0.0, changes: [Change { age, value: 1.0 }] }
+}
+
+const off = History { initial: 0.0 }
+
+const scripted = Model {
+  causes: [set_off_by("wear", "worn"), set_off_by("shock", "struck")],
+  traits: [
+    Trait { name: "worn", source: :given([on_from(1.0), on_from(3.5), off, on_from(5.0)]) },
+    Trait { name: "struck", source: :given([off, on_from(3.0), off, on_from(7.0)]) },
+    Trait { name: "oiled", source: :given([off, on_from(0.0), on_from(8.0), on_from(2.0)]) },
+  ],
+}
+
+test "the true tables name each subject's own cause and traits" {
+  cohort = scripted.draw(4, seed: 0)
+  expect lifetimes.true_csv(cohort) == """
+    id,lifetime,cause,worn,struck,oiled
+    0,1.0000000000000002,wear,0,0,0
+    1,3.0000000000000004,shock,0,0,1
+    2,Inf,,0,0,0
+    3,5.000000000000001,wear,0,0,0
+
+    """
+
+  expect lifetimes.true_changes_csv(cohort) == """
+    id,trait,age,value
+    0,worn,1,1
+    1,worn,3.5,1
+    1,struck,3,1
+    2,oiled,8,1
+    3,worn,5,1
+    3,struck,7,1
+    3,oiled,2,1
+
+    """
+}
+
+test "the observed tables keep the ids when a subject is left out" {
+  plan = Plan { entry: :at(2.0), end: :at_age(8.0), inspections: Inspections { period: 2.0 } }
+  study = Study(scripted.draw(4, seed: 0), plan)
+  expect lifetimes.observed_csv(study) == """
+    id,entry,lower,upper,outcome,cause,worn,struck,oiled
+    1,2,2,4,failed_between,shock,0,0,1
+    2,2,8,Inf,outlasted,,0,0,0
+    3,2,4,6,failed_between,wear,0,0,1
+
+    """
+
+  // Subject 1 is worn after it fails, but before the inspection that finds it.
+  expect lifetimes.observed_changes_csv(study) == """
+    id,trait,age,value
+    1,worn,3.5,1
+    1,struck,3,1
+    2,oiled,8,1
+    3,worn,5,1
+
+    """
+}
+
+const pumps = Model {
+  causes: [
+    Cause { name: "wear", hazard: :weibull(shape: 2.0, scale: 6.0) },
+    Cause { name: "shock", hazard: :constant(0.1) },
+    Cause { name: "rust, \"deep\"", hazard: :constant(0.1) },
+  ],
+  traits: [
+    Trait { name: "size", source: :normal(0.0, 1.0) },
+    Trait { name: "leaking", source: :switches_on(:constant(0.3)) },
+  ],
+}
+
+fn number(cell: Str) -> F64 {
+  if cell == "Inf" { F64.infinity() } else { cell.to_float() else panic("{cell} isn't a number") }
+}
+
+test "the observed table reads back exactly, and joins to the true one by id" {
+  inspections: Inspections? = each(none, Inspections { period: 0.7, jitter: 0.2, missed: 0.2 })
+  dropout = Dropout { rate: 0.2 }
+  cohort = pumps.draw(300, seed: 1)
+  study = Study(cohort, Plan { entry: :uniform(0.0, 3.0), end: :after(3.0), dropout, inspections })
+  true_rows = csv.rows(lifetimes.true_csv(cohort), ',')[1..]
+  rows = csv.rows(lifetimes.observed_csv(study), ',')[1..]
+  expect study.left_out > 0 and rows.size + study.left_out == true_rows.size
+
+  for at, row in rows {
+    [id, entry, lower, upper, outcome, cause, size, _] = row else panic("a row has eight cells")
+    record = study.records[at]
+    expect [entry, lower, upper].map(cell => number(cell))
+      == [record.entry, record.outcome.lower(), record.outcome.upper()]
+
+    true_row = true_rows.first_where(other => other[0] == id) else panic("{id} has no true row")
+    lifetime = number(true_row[1])
+    expect lifetime == cohort.subjects[record.id].lifetime() and size == true_row[3]
+    match outcome {
+      "failed_at" => expect number(lower) == lifetime == number(upper) and cause == true_row[2]
+      "failed_between" => expect number(lower) < lifetime <= number(upper) and cause == true_row[2]
+      else => expect number(lower) < lifetime and upper == "Inf" and cause == ""
+    }
+  }
+
+  failed = if inspections is none { "failed_at" } else { "failed_between" }
+  expect Set.of(rows.map(row => row[4])) == Set<Text>.of([failed, "dropped_out", "outlasted"])
+  expect Set.of(rows.map(row => row[5])) == Set.of(cohort.cause_names + [""])
+}
