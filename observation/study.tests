@@ -3,6 +3,7 @@ import ../truth/cause { Cause }
 import ../truth/cohort { Model }
 import ../truth/traits { Trait }
 import ./plan { Dropout }
+import ./schedule { Inspections }
 
 const pumps = Model {
   causes: [
@@ -71,6 +72,58 @@ test "a plan's draws repeat, and only a new replicate changes its entries" {
   entries = records.map(record => record.entry)
   expect Study(cohort, Plan { ..plan, dropout: Dropout {} }).records.map(r => r.entry) == entries
   expect Study(cohort, Plan { ..plan, replicate: 1 }).records.map(r => r.entry) != entries
+}
+
+const masking = Plan {
+  entry: :uniform(0.0, 4.0),
+  end: :after(3.0),
+  dropout: Dropout { rate: 0.3 },
+  inspections: Inspections { period: 0.7, jitter: 0.2, missed: 0.3 },
+}
+
+test "a larger cohort's study starts with the same records" (seed: Int) {
+  records = Study(pumps.draw(30, seed), masking).records
+  expect records.filter(record => record.id < 10) == Study(pumps.draw(10, seed), masking).records
+}
+
+// Otherwise the way that a record ends would hint at a failure that the study didn't see.
+test "an unfinished record is what a subject that never fails would get" (seed: Int) {
+  plan = Plan { ..masking, inspections: each(masking.inspections, none) }
+  unfailing = Study(immortals.draw(30, seed), plan).records
+  for record in Study(pumps.draw(30, seed), plan).records {
+    expect record.entry == unfailing[record.id].entry
+    if record.outcome.is_unfinished() {
+      expect record.outcome == unfailing[record.id].outcome
+    } else {
+      expect record.outcome.upper() <= unfailing[record.id].outcome.lower()
+    }
+  }
+}
+
+// Returns how long each of twenty subjects that never fail was seen for.
+fn times_seen(plan: Plan) -> List<F64> {
+  Study(immortals.draw(20, seed: 8), plan).records
+    .map(record => record.outcome.lower() - record.entry)
+}
+
+test "changing one part of a plan leaves the other parts' draws alone" {
+  seen = times_seen(masking)
+  from_birth = times_seen(Plan { ..masking, entry: :at(0.0) })
+  longer = times_seen(Plan { ..masking, end: :after(9.0) })
+  watched = times_seen(Plan { ..masking, inspections: none })
+  closely = times_seen(Plan { ..masking, inspections: Inspections { period: 1e-9 } })
+  for id in 0..20 {
+    expect from_birth[id].is_near(seen[id], 1e-12)
+    expect closely[id].is_near(watched[id], 2e-9)
+    if watched[id] < 2.99 { expect longer[id] == seen[id] }
+  }
+
+  // Dropout can hide a failure, but doesn't move the inspections around one that's seen.
+  cohort = pumps.draw(200, seed: 9)
+  staying = Study(cohort, Plan { ..masking, dropout: Dropout {} }).records
+  for at, record in Study(cohort, masking).records {
+    if record.outcome is not :dropped_out(_) { expect record == staying[at] }
+  }
 }
 
 test "any plan tells the truth or is refused, and leaves the cohort alone" (plan: Plan, seed: Int) {

@@ -77,6 +77,39 @@ test "adding a cause only cuts short the lives that it ends" {
   }
 }
 
+test "each cause and trait draws what it would alone, in any order" (seed: Int) {
+  traits: List<Trait> = [
+    Trait { name: "size", source: :normal(0.0, 1.0) },
+    Trait { name: "cracked", source: :switches_on(:constant(1.0)) },
+    Trait {
+      name: "load",
+      source: :given(List.filled_by(12, id => History { initial: F64(id % 3) })),
+    },
+  ]
+
+  causes: List<Cause> = [
+    Cause { ..wear, effects: [Effect { trait: "size", ratio: 2.0 }] },
+    Cause { ..shock, effects: [Effect { trait: "cracked", ratio: 3.0 }] },
+    Cause { ..shock, name: "rust", effects: [Effect { trait: "load", ratio: 0.5 }] },
+  ]
+
+  alone = List.filled_by(3, i => Model { causes: [causes[i]], traits: [traits[i]] }.draw(12, seed))
+
+  // The causes and the traits are listed in different orders.
+  order: List<Int> = each([0, 1, 2], [2, 0, 1], [1, 0, 2])
+  cohort = Model { causes: order.map(i => causes[i]), traits }.draw(12, seed)
+  expect cohort.trait_names == ["size", "cracked", "load"]
+  for id, subject in cohort.subjects {
+    expect subject.traits == alone.map(own => own.subjects[id].traits[0])
+    expect subject.traits[2].initial == F64(id % 3)
+
+    first = alone.min_by(own => own.subjects[id].lifetime()) else panic("there are three")
+    failure = subject.failure else panic("everything wears out")
+    expect failure.age == first.subjects[id].lifetime()
+    expect cohort.cause_names[failure.cause] == first.cause_names[0]
+  }
+}
+
 test "a model needs causes, and names that tell things apart" {
   size = Trait { name: "size", source: :chance(0.5) }
   expect Model { causes: [] }.draw(1, seed: 0) fails :no_causes
