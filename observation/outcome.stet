@@ -47,6 +47,7 @@ pub fn watch(failure: Failure?, window: Window) -> Outcome {
   claim if (if failure is some(f) { window.entry < f.age }) { is_complete(result, failure, window) }
   claim result.is_unfinished()
     == not (failure is some(f) and f.age <= window.end and f.age <= window.dropout)
+  claim gives_true_reason(result, window) and is_exact(result, window)
 
   if failure is some(f) and f.age <= window.end and f.age <= window.dropout {
     :failed_at(f.age, f.cause)
@@ -62,6 +63,10 @@ pub fn inspect(failure: Failure?, window: Window, inspections: Inspections, seed
     fails Problem {
   claim if succeeds and (if failure is some(f) { window.entry < f.age }) {
     is_truthful(result, failure) and is_complete(result, failure, window)
+  }
+
+  claim if succeeds and (if failure is some(f) { window.entry < f.age }) {
+    gives_true_reason(result, window) and result is not :failed_at(_, _)
   }
 
   schedule = Schedule(inspections, window.entry, window.end, seed)
@@ -97,13 +102,46 @@ pub spec fn is_truthful(outcome: Outcome, failure: Failure?) -> Bool {
 // The study reports nothing from outside the time that it had the subject, and doesn't overlook the
 // failure of one that stayed to the end.
 pub spec fn is_complete(outcome: Outcome, failure: Failure?, window: Window) -> Bool {
-  last = if outcome.is_unfinished() { outcome.lower() } else { outcome.upper() }
-  window.entry <= outcome.lower()
-    and last <= window.end
-    and last <= window.dropout
-    and if failure is some(f) and f.age <= window.end <= window.dropout {
-      not outcome.is_unfinished()
-    }
+  window.entry <= first_age_in(outcome)
+    and last_age_in(outcome) <= window.end
+    and last_age_in(outcome) <= window.dropout
+    and if failure is some(f) and f.age <= window.end <= window.dropout { is_failure(outcome) }
+}
+
+// Only a subject that left before the end is said to have dropped out, and only one that stayed is
+// said to have outlasted the study.
+pub spec fn gives_true_reason(outcome: Outcome, window: Window) -> Bool {
+  match outcome {
+    :dropped_out(_) => window.dropout < window.end
+    :outlasted(end) => end == window.end and end <= window.dropout
+    :failed_at(_, _) | :failed_between(_, _, _) => true
+  }
+}
+
+// A failure isn't blurred into an interval, and a dropout has its very age.
+pub spec fn is_exact(outcome: Outcome, window: Window) -> Bool {
+  match outcome {
+    :failed_between(_, _, _) => false
+    :dropped_out(age) => age == window.dropout
+    :failed_at(_, _) | :outlasted(_) => true
+  }
+}
+
+// The claims read an outcome through these three, and not through the methods that the code uses.
+pub spec fn is_failure(outcome: Outcome) -> Bool {
+  outcome is :failed_at(_, _) | :failed_between(_, _, _)
+}
+
+pub spec fn first_age_in(outcome: Outcome) -> F64 {
+  match outcome {
+    :failed_at(age, _) | :failed_between(age, _, _) | :dropped_out(age) | :outlasted(age) => age
+  }
+}
+
+pub spec fn last_age_in(outcome: Outcome) -> F64 {
+  match outcome {
+    :failed_at(age, _) | :failed_between(_, age, _) | :dropped_out(age) | :outlasted(age) => age
+  }
 }
 
 // Callers and the CSV tables read an outcome through these methods, so the rule has to reach them.
@@ -117,4 +155,12 @@ pub proof fn methods_are_truthful(outcome: Outcome, failure: Failure) {
   } else {
     outcome.upper() == forever
   }
+}
+
+// The methods don't widen an interval or hide a cause either, which the rule above would allow.
+pub proof fn methods_lose_nothing(outcome: Outcome) {
+  claim identical(outcome.lower(), first_age_in(outcome))
+  claim identical(outcome.upper(), if is_failure(outcome) { last_age_in(outcome) } else { forever })
+  claim (outcome.cause() is not none) == is_failure(outcome)
+  claim outcome.is_unfinished() == not is_failure(outcome)
 }

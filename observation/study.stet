@@ -4,7 +4,7 @@ import ../common/numbers { Probability }
 import ../common/problem { Problem }
 import ../truth/cohort { Cohort }
 import ../truth/traits { History }
-import ./outcome { Outcome, inspect, is_complete, is_truthful, watch }
+import ./outcome { Outcome, gives_true_reason, inspect, is_complete, is_exact, is_truthful, watch }
 import ./plan { Plan, Window }
 import ./tuning { nearest_count, rate_for }
 
@@ -38,6 +38,18 @@ pub fn Study.new(cohort: Cohort, plan: Plan) -> Study fails Problem {
           window_of(cohort, plan, record.id),
         )
         and record.entry == window_of(cohort, plan, record.id).entry
+    }
+  }
+
+  // Every record says truly why it ends, and shows a failure's very age only if it was watched.
+  claim if succeeds {
+    every record in result.records {
+      gives_true_reason(record.outcome, window_of(cohort, plan, record.id))
+        and if plan.inspections is none {
+          is_exact(record.outcome, window_of(cohort, plan, record.id))
+        } else {
+          record.outcome is not :failed_at(_, _)
+        }
     }
   }
 
