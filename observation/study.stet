@@ -3,8 +3,10 @@
 import ../common/numbers { Probability }
 import ../common/problem { Problem }
 import ../truth/cohort { Cohort }
-import ../truth/traits { History }
-import ./outcome { Outcome, gives_true_reason, inspect, is_complete, is_exact, is_truthful, watch }
+import ../truth/traits { History, is_known_by }
+import ./outcome {
+  Outcome, gives_true_reason, inspect, is_complete, is_exact, is_truthful, last_age_in, watch,
+}
 import ./plan { Plan, Window }
 import ./tuning { nearest_count, rate_for }
 
@@ -24,7 +26,9 @@ pub data Record { id: Size, entry: F64, outcome: Outcome, traits: List<History> 
 // Follows the cohort by this plan. The cohort is only read, so it can be observed again by another.
 pub fn Study.new(cohort: Cohort, plan: Plan) -> Study fails Problem {
   claim if succeeds {
-    identical(result.plan, plan) and result.cause_names == cohort.cause_names
+    identical(result.plan, plan)
+      and result.cause_names == cohort.cause_names
+      and result.trait_names == cohort.trait_names
   }
 
   // Every record tells the truth about its own subject.
@@ -50,6 +54,14 @@ pub fn Study.new(cohort: Cohort, plan: Plan) -> Study fails Problem {
         } else {
           record.outcome is not :failed_at(_, _)
         }
+    }
+  }
+
+  // Where a record's traits stop depends only on its outcome, so it gives nothing more away.
+  claim if succeeds {
+    every record in result.records {
+      record.id < cohort.subjects.size
+        and has_traits_to_its_end(record, cohort.subjects[record.id].traits)
     }
   }
 
@@ -131,6 +143,12 @@ pub fn Study.unfinished(self) -> Size { @records.count(record => record.outcome.
 
 spec fn window_of(cohort: Cohort, plan: Plan, id: Size) -> Window {
   plan.window(plan.seeds(cohort.seed), id)
+}
+
+spec fn has_traits_to_its_end(record: Record, truth: [History]) -> Bool {
+  record.traits.size == truth.size and every i in 0..truth.size {
+    is_known_by(record.traits[i], truth[i], last_age_in(record.outcome))
+  }
 }
 
 spec fn enters(cohort: Cohort, plan: Plan, id: Int) -> Bool {

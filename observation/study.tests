@@ -81,6 +81,20 @@ const masking = Plan {
   inspections: Inspections { period: 0.7, jitter: 0.2, missed: 0.3 },
 }
 
+test "a record's traits run to the end of its interval, wherever in it the failure was" {
+  cohort = pumps.draw(1000, seed: 10)
+  var changes_after_failure = 0
+  for record in Study(cohort, masking).records {
+    last_age = if record.outcome is :failed_between(_, by, _) { by } else { record.outcome.lower() }
+    subject = cohort.subjects[record.id]
+    changes = subject.traits[0].changes.filter(change => change.age <= last_age)
+    expect record.traits[0].changes == changes
+    changes_after_failure += changes.count(change => change.age > subject.lifetime())
+  }
+
+  expect changes_after_failure > 0
+}
+
 test "a larger cohort's study starts with the same records" (seed: Int) {
   records = Study(pumps.draw(30, seed), masking).records
   expect records.filter(record => record.id < 10) == Study(pumps.draw(10, seed), masking).records

@@ -35,8 +35,19 @@ pub fn History.value_at(self, age: F64) -> Finite {
 
 // Returns the history without the changes that come after this age.
 pub fn History.up_to(self, age: F64) -> History {
+  claim is_known_by(result, self, age)
+
   passed = @changes.partition_point(change => change.age <= age)
   History { initial: @initial, changes: copy @changes[..passed] }
+}
+
+// The part has all of the whole history up to this age, including a change at that very age, and
+// nothing later.
+pub spec fn is_known_by(part: History, whole: History, age: F64) -> Bool {
+  identical(part.initial, whole.initial)
+    and part.changes.size <= whole.changes.size
+    and identical(part.changes[..], whole.changes[..part.changes.size])
+    and every at, change in whole.changes { (at < part.changes.size) == (change.age <= age) }
 }
 
 // Returns the age of the first change after this age, or infinity if there's none.

@@ -39,6 +39,13 @@ test "a change holds from its own age on" {
     == [7.0, 7.0, 8.0, 8.0, 9.0, 9.0]
 }
 
+test "a history up to an age keeps a change at that very age" {
+  changes: Changes = [Change { age: 0.0, value: 8.0 }, Change { age: 2.0, value: 9.0 }]
+  history = History { initial: 7.0, changes }
+  expect history.up_to(1.99) == History { initial: 7.0, changes: [changes[0]] }
+  expect history.up_to(2.0) == history
+}
+
 test "given histories go to the subjects in order" {
   given: List<History> = [History { initial: 4.0 }, History { initial: 2.0 }]
   expect histories(:given(given), 2) == given
