@@ -21,6 +21,8 @@ pub fn Seed.named(self, name: Str) -> Seed {
 
 // Returns a number that's at least 0 and less than 1.
 pub fn Seed.uniform(self) -> F64 {
+  claim 0.0 <= result < 1.0
+
   var rng = random.new(@key)
   rng.float()
 }

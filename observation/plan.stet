@@ -43,6 +43,8 @@ internal fn Plan.seeds(self, cohort_seed: Int) -> PlanSeeds {
 }
 
 internal fn Plan.validate(self) fails Problem {
+  claim succeeds == makes_sense(self)
+
   (earliest, latest) = @entry.range()
   if earliest > latest { fail :empty_range("entry ages") }
   if @end_age(latest) < latest { fail :ends_before_entry }
@@ -53,6 +55,12 @@ internal fn Plan.validate(self) fails Problem {
 // The plan has to be valid.
 internal fn Plan.window(self, seeds: PlanSeeds, id: Size) -> Window {
   claim identical(result.entry, @entry_age(seeds, id))
+  claim match @end {
+    :after(time) => result.end == result.entry + time
+    :at_age(age) => result.end == age
+  }
+
+  claim if @dropout.rate == 0.0 { result.dropout == forever }
 
   entry = @entry_age(seeds, id)
   stay = @dropout.stay(seeds.dropout.child(id).tolerance())
@@ -60,6 +68,12 @@ internal fn Plan.window(self, seeds: PlanSeeds, id: Size) -> Window {
 }
 
 internal fn Plan.entry_age(self, seeds: PlanSeeds, id: Size) -> F64 {
+  claim if @entry is :at(age) { result == age }
+  claim if @entry is :uniform(low, high) and low <= high { low <= result }
+
+  // A factor under 1 takes off more than rounding the width can add, but the prover can't see that.
+  tested claim if @entry is :uniform(low, high) and low <= high { result <= high }
+
   (earliest, latest) = @entry.range()
   earliest + (latest - earliest) * seeds.entry.child(id).uniform()
 }
@@ -72,6 +86,24 @@ internal fn Plan.with_dropout_rate(self, rate: NonNegative) -> Plan {
 internal fn Plan.rate_limit(self, seeds: PlanSeeds, id: Size, stay: F64) -> F64 {
   exposure = @dropout.curve.accumulated(stay)
   if exposure == 0.0 { forever } else { seeds.dropout.child(id).tolerance() / exposure }
+}
+
+// Entry ages are in order, the study ends at a finite age that's no earlier than any of them, and
+// inspections can't overtake each other.
+pub spec fn makes_sense(plan: Plan) -> Bool {
+  (low, high) = match plan.entry {
+    :at(age) => (age, age)
+    :uniform(first, last) => (first, last)
+  }
+
+  can_end = match plan.end {
+    :after(time) => high + time < forever
+    :at_age(age) => high <= age
+  }
+
+  low <= high
+    and can_end
+    and if plan.inspections is some(inspections) { inspections.jitter / inspections.period <= 0.5 }
 }
 
 fn Entry.range(self) -> (F64, F64) {

@@ -7,7 +7,7 @@ import ../truth/traits { History, is_known_by }
 import ./outcome {
   Outcome, gives_true_reason, inspect, is_complete, is_exact, is_truthful, last_age_in, watch,
 }
-import ./plan { Plan, Window }
+import ./plan { Plan, Window, makes_sense }
 import ./tuning { nearest_count, rate_for }
 
 pub type Study {
@@ -29,6 +29,14 @@ pub fn Study.new(cohort: Cohort, plan: Plan) -> Study fails Problem {
     identical(result.plan, plan)
       and result.cause_names == cohort.cause_names
       and result.trait_names == cohort.trait_names
+  }
+
+  // A plan that makes sense is accepted, unless its inspections are refused as too many. The limit
+  // on those is only tested.
+  claim if not makes_sense(plan) {
+    fails
+  } else {
+    succeeds or plan.inspections is not none and fails :too_large(_)
   }
 
   // Every record tells the truth about its own subject.

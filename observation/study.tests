@@ -150,6 +150,19 @@ test "any plan tells the truth or is refused, and leaves the cohort alone" (plan
   }
 }
 
+test "a study ends a set time after each entry, or at a set age" {
+  cohort = immortals.draw(20, seed: 11)
+  plan = Plan { ..masking, dropout: Dropout {}, inspections: each(masking.inspections, none) }
+  expect Study(cohort, plan).records.all(record => record.outcome == :outlasted(record.entry + 3.0))
+  expect Study(cohort, Plan { ..plan, end: :at_age(4.0) }).records
+    .all(record => record.outcome == :outlasted(4.0))
+}
+
+test "a study may end at the very age of entry" {
+  plan = Plan { entry: :at(4.0), end: :at_age(4.0), inspections: each(masking.inspections, none) }
+  expect Study(immortals.draw(1, seed: 12), plan).records[0].outcome == :outlasted(4.0)
+}
+
 test "a plan that makes no sense is refused" {
   cohort = pumps.draw(0, seed: 7)
   expect Study(cohort, Plan { entry: :uniform(2.0, 1.0), end: :after(1.0) }) fails :empty_range(
@@ -161,4 +174,7 @@ test "a plan that makes no sense is refused" {
   }) fails :ends_before_entry
 
   expect Study(cohort, Plan { entry: :at(1e308), end: :after(1e308) }) fails :too_large(_)
+
+  inspections = Inspections { period: 1.0, jitter: 0.6 }
+  expect Study(cohort, Plan { end: :after(1.0), inspections }) fails :too_much_jitter
 }
