@@ -5,9 +5,10 @@ import ../common/problem { Problem }
 import ../truth/cohort { Cohort }
 import ../truth/traits { History, is_known_by }
 import ./outcome {
-  Outcome, gives_true_reason, inspect, is_complete, is_exact, is_truthful, last_age_in, watch,
+  Outcome, gives_true_reason, inspect, is_complete, is_exact, is_failure, is_truthful, last_age_in,
+  watch,
 }
-import ./plan { Plan, Window, makes_sense }
+import ./plan { Dropout, Plan, Window, makes_sense }
 import ./tuning { nearest_count, rate_for }
 
 pub type Study {
@@ -123,6 +124,14 @@ pub fn Study.tuned(cohort: Cohort, plan: Plan, unfinished_share: Probability) ->
     result.unfinished() == nearest_count(unfinished_share, result.records.size)
   }
 
+  // Only the dropout rate is tuned.
+  claim if succeeds {
+    identical(result.plan, Plan {
+      ..plan,
+      dropout: Dropout { rate: result.plan.dropout.rate, curve: plan.dropout.curve },
+    })
+  }
+
   // It's an ordinary study, so all that's claimed above holds of it.
   claim if succeeds {
     identical(result, Study(cohort, plan.with_dropout_rate(result.plan.dropout.rate)))
@@ -147,7 +156,11 @@ pub fn Study.tuned(cohort: Cohort, plan: Plan, unfinished_share: Probability) ->
 }
 
 // Returns how many records end without a failure.
-pub fn Study.unfinished(self) -> Size { @records.count(record => record.outcome.is_unfinished()) }
+pub fn Study.unfinished(self) -> Size {
+  claim result == @records.count(record => not is_failure(record.outcome))
+
+  @records.count(record => record.outcome.is_unfinished())
+}
 
 spec fn window_of(cohort: Cohort, plan: Plan, id: Size) -> Window {
   plan.window(plan.seeds(cohort.seed), id)

@@ -28,5 +28,8 @@ pub fn rate_for(share: Probability, records: Size, limits: [F64]) -> NonNegative
 }
 
 pub fn nearest_count(share: Probability, records: Size) -> Int {
+  // The limit and the margin are for the prover, which takes the worst case of each rounding.
+  claim if records <= 1 << 32 { (F64(result) - share * F64(records)).abs() <= 0.5001 }
+
   (share * F64(records)).round().to_int() else panic("a share of a size fits in an Int")
 }

@@ -16,6 +16,7 @@ test "every count within reach is met exactly" {
     end: :after(2.0),
     dropout: Dropout { curve },
     inspections,
+    replicate: each(0, 7),
   }
 
   cohort = lamps.draw(80, seed: 1)
@@ -42,6 +43,16 @@ test "a share is rounded to the nearest whole subject" {
   expect Study.tuned(cohort, plan, 0.04).unfinished() == 0
   expect Study.tuned(cohort, plan, 0.34).unfinished() == 3
   expect Study.tuned(cohort, plan, 0.36).unfinished() == 4
+  expect Study.tuned(cohort, plan, 0.25).unfinished() == 3
+  expect Study.tuned(cohort, plan, 0.75).unfinished() == 8
+}
+
+test "the rate that the plan came with makes no difference" {
+  cohort = lamps.draw(50, seed: 8)
+  plan = Plan { end: :after(100.0) }
+  share = each(0.0, 0.3)
+  expect Study.tuned(cohort, Plan { ..plan, dropout: Dropout { rate: 9.0 } }, share).plan
+    == Study.tuned(cohort, plan, share).plan
 }
 
 test "a share out of reach is refused, with the range that's possible" {

@@ -21,6 +21,9 @@ pub type Cohort {
     if subject.failure is some(failure) { failure.cause < @cause_names.size }
   }
 
+  // The tables have a cell under each trait's name.
+  claim every subject in @subjects { subject.traits.size == @trait_names.size }
+
 // The traits are in the model's order. A subject whose risks all fade may never fail.
 pub data Subject { traits: List<History>, failure: Failure? }
 
@@ -36,6 +39,10 @@ pub fn Subject.lifetime(self) -> F64 {
 pub fn Model.draw(self, count: Size, seed: Int) -> Cohort fails Problem {
   claim if succeeds { result.subjects.size == count }
   claim if succeeds { result.cause_names == @causes.map(cause => cause.name) }
+  claim if succeeds { result.trait_names == @traits.map(trait => trait.name) }
+
+  // A plan's random numbers come from this.
+  claim if succeeds { result.seed == seed }
 
   if @causes.is_empty() { fail :no_causes }
   cause_names = distinct(@causes.map(cause => cause.name))
