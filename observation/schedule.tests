@@ -86,6 +86,18 @@ test "a trillion inspections take no time, and more than a float can count are r
   expect Schedule(Inspections { period: 1e-20 }, 0.0, 1.0, Seed(2)) fails :too_large(_)
 }
 
+test "a subject can have 2^53 inspections, and no more" {
+  inspections = Inspections { period: 1.0 }
+  expect Schedule(inspections, 0.0, 2.0.powi(53), Seed(2)).around(7.5) == (7.0, 8.0)
+  expect Schedule(inspections, 0.0, 2.0.powi(53) + 2.0, Seed(2)) fails :too_large(_)
+}
+
+test "an inspection that's due at the end may come early" {
+  inspections = Inspections { period: 1.0, jitter: 0.4 }
+  befores = List.filled_by(2000, seed => Schedule(inspections, 0.0, 3.0, Seed(seed)).around(3.0).0)
+  expect is_share_near(befores.count(age => age > 2.5), 2000, 0.5)
+}
+
 test "inspections can't overtake each other" {
   expect Inspections { period: 1.0, jitter: 0.5 }.validate() succeeds
   expect Inspections { period: 1.0, jitter: 0.51 }.validate() fails :too_much_jitter

@@ -71,6 +71,22 @@ test "nothing strikes at birth" (hazard: Hazard, load: History, ratio: Positive,
   expect age > 0.0
 }
 
+test "traits may scale a risk by up to exp(705), either way" {
+  sign = each(1.0, -1.0)
+  risk = risk_of(:constant(1.0), [Effect { trait: "load", ratio: 1.0.exp() }])
+
+  // No tolerance is as large as 37.
+  expect risk.strike_age(steady(sign * 704.9, 0.0), 37.0)
+    .ln()
+    .is_near(37.0.ln() - sign * 704.9, 1e-9)
+  expect risk.strike_age(steady(sign * 705.1, 0.0), 37.0) fails :too_large(_)
+}
+
+test "an effect that ends where it starts does nothing" {
+  risk = risk_of(:constant(0.5), [Effect { trait: "load", ratio: 9.0, from: 1.0, until: 1.0 }])
+  expect risk.strike_age(steady(1.0, 0.0), 1.0) == 2.0
+}
+
 test "an effect that makes no sense is refused" {
   expect risk_of(:constant(1.0), [Effect { trait: "laod", ratio: 2.0 }]) fails :unknown_trait(
     "laod"

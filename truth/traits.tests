@@ -14,6 +14,7 @@ test "each source has its distribution" {
   expect is_share_near(values(:chance(0.3)).count(value => value == 1.0), 5000, 0.3)
   expect values(:chance(0.0)).all(value => value == 0.0)
   expect values(:chance(1.0)).all(value => value == 1.0)
+  expect values(:uniform(low: 3.0, high: 3.0)).all(value => value == 3.0)
   expect fits(values(:uniform(low: -2.0, high: 6.0)), x => (x + 2.0) / 8.0)
   expect fits(values(:normal(mean: 5.0, sd: 2.0)), x => 0.5 + 0.5 * ((x - 5.0) / 8.0.sqrt()).erf())
 }
