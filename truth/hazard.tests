@@ -63,6 +63,36 @@ test "age_at undoes accumulated" {
   }
 }
 
+// The same curve, on a clock that ticks this many times as often.
+fn in_ticks(hazard: Hazard, ticks: F64) -> Hazard {
+  match hazard {
+    :constant(rate) => :constant(rate / ticks)
+    :weibull(shape, scale) => :weibull(shape, scale * ticks)
+    :gompertz(rate, growth) => :gompertz(rate / ticks, growth / ticks)
+    :log_logistic(shape, median) => :log_logistic(shape, median * ticks)
+    :log_normal(median, sigma) => :log_normal(median * ticks, sigma)
+    :steps(points) => :steps(points.map(p => Point { age: p.age * ticks, rate: p.rate / ticks }))
+    :lines(points) => :lines(points.map(p => Point { age: p.age * ticks, rate: p.rate / ticks }))
+    :sum(parts) => :sum(parts.map(part => in_ticks(part, ticks)))
+  }
+}
+
+test "the unit of time makes no difference" {
+  hazard = samples[each(0..samples.size)]
+  ticks = each(1e-100, 1e-9, 1e9, 1e100)
+  for age in [1e-3, 0.5, 2.25, 30.0] {
+    risk = hazard.accumulated(age)
+    expect in_ticks(hazard, ticks).accumulated(age * ticks).is_near(risk, risk * 1e-11)
+    expect (in_ticks(hazard, ticks).age_at(risk) / ticks).is_near(age, age * 1e-11)
+  }
+}
+
+test "a slow growth still counts" {
+  // By its series, the area is age + growth * age^2 / 2, and then terms too small to show.
+  expect Hazard.gompertz(1.0, 1e-12).accumulated(1.0).is_near(1.0 + 5e-13, 1e-15)
+  expect Hazard.gompertz(1.0, 1e-12).age_at(1.0).is_near(1.0 - 5e-13, 1e-15)
+}
+
 test "tiny and huge risks keep their precision" {
   expect Hazard.gompertz(1.0, 1e-300).age_at(1e-30) == 1e-30
   expect Hazard.gompertz(1.0, 1e-300).accumulated(1e-30) == 1e-30
