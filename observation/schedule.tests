@@ -1,4 +1,4 @@
-import ../common/statistics { fits, is_share_near }
+import ../common/statistics { are_independent, fits, is_share_near, quarters }
 import ../truth/cohort { Failure }
 import ./outcome { Outcome, inspect }
 import ./plan { Window }
@@ -55,6 +55,13 @@ test "jitter is uniform, and the share that's missed is as asked" {
 
   shifts = ages[..ages.size - 1].map(age => age - (age / 2.0).round() * 2.0)
   expect fits(shifts, shift => shift + 0.5)
+}
+
+test "each inspection has a jitter of its own" {
+  ages = all_made(Schedule(Inspections { period: 1.0, jitter: 0.4 }, 0.0, 3000.5, Seed(5)))
+  shifts = quarters(ages[..3000].map(age => age - age.round()))
+  lag = each(1..=4)
+  expect are_independent(shifts[lag..], shifts[..shifts.size - lag])
 }
 
 test "inspections are missed independently of each other" {

@@ -100,3 +100,31 @@ test "each subject is independent of the next" {
 
   expect dependent_pairs(columns) == []
 }
+
+fn are_distinct(values: [F64]) -> Bool {
+  Set.of(values.map(value => value.bits())).size == values.size
+}
+
+const lamps = Model {
+  causes: [Cause { name: "burnout", hazard: :constant(1e-9) }],
+  traits: [Trait { name: "size", source: :uniform(0.0, 1.0) }],
+}
+
+const staggered = Plan { entry: :uniform(0.0, 1.0), end: :after(1.0) }
+
+test "a large cohort doesn't repeat itself" {
+  cohort = lamps.draw(70_000, seed: 4)
+  expect are_distinct(cohort.subjects.map(subject => subject.lifetime()))
+  expect are_distinct(cohort.subjects.map(subject => F64(subject.traits[0].initial)))
+  expect are_distinct(Study(cohort, staggered).records.map(record => record.entry))
+}
+
+test "seeds and replicates that are far apart, or negative, have their own numbers" {
+  numbers = List.filled_by(61, bit => 1 << bit).flat_map(number => [number, -number])
+  cohorts = numbers.map(seed => lamps.draw(1, seed))
+  expect are_distinct(cohorts.map(cohort => cohort.subjects[0].lifetime()))
+  expect are_distinct(cohorts.map(cohort => Study(cohort, staggered).records[0].entry))
+
+  replicates = numbers.map(replicate => Study(cohorts[0], Plan { ..staggered, replicate }))
+  expect are_distinct(replicates.map(study => study.records[0].entry))
+}
