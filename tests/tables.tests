@@ -2,7 +2,8 @@
 
 import csv
 import lifetimes {
-  Cause, Change, Dropout, Effect, History, Inspections, Model, Plan, Point, Study, Trait,
+  Cause, Change, Dropout, Effect, Finite, History, Inspections, Model, Plan, Point, Positive, Study,
+  Trait,
 }
 
 // This strikes the moment that the trait becomes 1, and otherwise never, whatever the seed.
@@ -116,4 +117,27 @@ test "the observed table reads back exactly, and joins to the true one by id" {
   failed = if inspections is none { "failed_at" } else { "failed_between" }
   expect Set.of(rows.map(row => row[4])) == Set<Text>.of([failed, "dropped_out", "outlasted"])
   expect Set.of(rows.map(row => row[5])) == Set.of(cohort.cause_names + [""])
+}
+
+test "a trait's values and ages are written with all their digits" (
+  age: Positive,
+  first: Finite,
+  second: Finite,
+) {
+  history = History { initial: first, changes: [Change { age, value: second }] }
+  model = Model {
+    causes: [Cause { name: "nothing", hazard: :constant(0.0) }],
+    traits: [Trait { name: "dose", source: :given([history]) }],
+  }
+
+  cohort = model.draw(1, seed: 0)
+  study = Study(cohort, Plan { end: :at_age(age) })
+  for table in [lifetimes.true_csv(cohort), lifetimes.observed_csv(study)] {
+    row = csv.rows(table, ',')[1]
+    expect number(row[row.size - 1]) == first
+  }
+
+  for table in [lifetimes.true_changes_csv(cohort), lifetimes.observed_changes_csv(study)] {
+    expect csv.rows(table, ',')[1][2..].map(cell => number(cell)) == [F64(age), F64(second)]
+  }
 }
