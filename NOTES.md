@@ -17,6 +17,10 @@
 5. Lifetimes and causes follow the hazards and traits that I described.
 6. The same model, plan and seed give me the same data again.
 7. Tuning gives me the share of unfinished cases that I asked for, or tells me that it can't.
+8. A record says truly why it ends, and gives away no more about the lifetime than its outcome does.
+9. Causes, traits, subjects and the parts of a plan never share random numbers. A new seed renews them
+   all, and a new replicate renews all of the plan's.
+10. The CSV tables say what the records say, and a subject has the same id in each.
 
 ## Other rules
 - A lifetime is always over 0. One too long for a 64-bit float counts as never failing.
@@ -29,7 +33,7 @@
 - Traits don't depend on failure, so a history can go on past it. A record's histories run to the
   last age in its outcome, with their exact ages of change. Stopping them at the failure would give
   away its place in the interval.
-- Traits that scale a risk by more than exp(705) or less than exp(-705) are refused, as are more than
-  2^53 inspections of one subject.
+- Traits that scale a risk by more than exp(705) or less than exp(-705), before that cause would have
+  struck, are refused. So are more than 2^53 inspections of one subject.
 - Tuning ignores the rate that the plan came with, and rounds half a record up.
 - Renaming a cause or a trait changes its random numbers. Reordering them doesn't.

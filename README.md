@@ -116,20 +116,46 @@ observe. A log-normal or summed hazard is inverted by search, and then drawing t
 ## What's proved, and what's tested
 Proved, of every cohort and study that's returned:
 - Every observed interval contains the true failure time, and any cause in a record is the true one.
-- Each failure has exactly one cause, which is one of the model's.
+  `lower()`, `upper()` and `cause()` give just what the outcome holds.
+- Each failure has exactly one cause, which is one of the model's. Causes and traits keep their names
+  and their order from the model to the study.
 - The table has each subject that was still working at its entry age, once, and `left_out` counts the
   rest.
 - No outcome has an age before the subject's entry, or after its dropout or the study's end. A failure
   during the study is always reported if the subject stays to the end.
+- A subject is only said to have dropped out if it left before the end, and to have outlasted the study
+  if it stayed to the end. With a dropout rate of 0, nobody drops out.
+- With no inspections, failures and dropouts have their exact ages. With inspections, a failure is
+  always reported as an interval.
+- A record has its subject's true traits up to the last age in its outcome, and nothing later.
+- A fixed entry age and the study's end are as the plan says.
+- Tuning changes nothing in a plan but its dropout rate, and all of the above holds of a tuned study.
+
+It's also proved that `Study(cohort, plan)` refuses a plan whose entry ages are out of order, whose end
+is before an entry or infinite, or whose jitter is over half the period. It refuses no other, except
+that it may refuse inspections as too many. Where that limit lies is only tested.
 
 A plan can't change the true lifetimes, since `draw` isn't given one, and a study can only read its
-cohort. That a tuned study has the share you asked for is checked on every call.
+cohort.
+
+The proofs stop at the records, and take each subject's random ages as they come. So they say nothing
+about distributions or the CSV text, and they don't rule out a panic.
+
+Checked on every call:
+- That a tuned study has the share you asked for. If not, tuning fails.
+- That a lifetime is over 0, and that neither dropout nor the end comes before entry. If not, it's a
+  bug in this package, and the call panics.
 
 Only tested:
 - That lifetimes, causes and traits follow the model. The tests compare them with numerical
-  integration and with known distributions.
-- That the ages of entry, dropout, inspection and the end follow the plan, and that an interval is
-  between neighboring inspections. A likelihood analysis of a masked study is tested to peak near the
-  true parameters.
-- That tuning finds a rate when there is one, which models and plans are refused, that seeds repeat,
-  where a record's traits stop, and the CSV tables.
+  integration and with known distributions, and try the curves in very large and small units of time.
+- That random ages of entry, dropout and inspection follow the plan, that an interval is between
+  neighboring inspections, and that a dropout is last seen at its last inspection. A likelihood analysis
+  of a masked study is tested to peak near the true parameters.
+- That each cause, trait, part of a plan and subject has its own random numbers, and that a new seed
+  renews them all, and a new replicate all of the plan's. These are compared in pairs, by tests that pin
+  no numbers.
+- That an unfinished record's outcome doesn't hint at a failure that wasn't seen.
+- That the CSV tables hold the records with all their digits, and join by id.
+- That tuning finds a rate when there is one, which models are refused, and that seeds repeat. Only the
+  demo's test pins what a seed draws.
