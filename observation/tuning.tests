@@ -69,6 +69,28 @@ test "a share out of reach is refused, with the range that's possible" {
   panic("the share was accepted")
 }
 
+test "a failure that's found just as dropout begins can't be hidden" {
+  // Nobody drops out in the first year, so everyone is there for the first yearly inspection.
+  curve = Hazard.steps([Point { age: 0.0, rate: 0.0 }, Point { age: 1.0, rate: 1.0 }])
+  plan = Plan {
+    entry: :uniform(0.0, 3.0),
+    end: :after(5.0),
+    dropout: Dropout { curve },
+    inspections: Inspections { period: 1.0 },
+  }
+
+  cohort = lamps.draw(1000, seed: 1)
+  records = Study(cohort, plan).records
+  later = records.count(record => record.outcome.upper() > record.entry + 1.5)
+  _ = Study.tuned(cohort, plan, 0.99) catch :share_out_of_reach(_, highest) {
+    expect highest == F64(later) / F64(records.size)
+    expect Study.tuned(cohort, plan, highest).unfinished() == later
+    return
+  }
+
+  panic("the share was accepted")
+}
+
 test "an empty table has no share" {
   plan = Plan { entry: :at(1000.0), end: :after(1.0) }
   expect Study.tuned(lamps.draw(each(0, 10), seed: 6), plan, 0.5) fails :nobody_entered
