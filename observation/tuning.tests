@@ -91,6 +91,54 @@ test "a failure that's found just as dropout begins can't be hidden" {
   panic("the share was accepted")
 }
 
+// Times are a few tenths, so that they often coincide, and their sums have to be rounded.
+type Tenths = Int where 1 <= it <= 9
+
+fn time_of(tenths: Int) -> F64 { F64(tenths) / 10.0 }
+
+test "tuning reaches what any rate can, and refuses the rest with that range" (
+  entry: Tenths,
+  period: Tenths,
+  length: Tenths,
+  seed: Int,
+) {
+  // Dropout begins at an inspection, or at the study's end.
+  begins = time_of(each(period, 3 * period, length))
+  calm = Point { age: 0.0, rate: 0.0 }
+  curve = each(
+    Hazard.steps([calm, Point { age: begins, rate: 1.0 }]),
+    :lines([calm, Point { age: begins, rate: 0.0 }, Point { age: 9.0, rate: 1.0 }]),
+  )
+
+  plan = Plan {
+    entry: each(:at(time_of(entry)), :uniform(0.0, time_of(entry))),
+    end: each(:after(time_of(length)), :at_age(time_of(entry + length))),
+    dropout: Dropout { curve },
+    inspections: Inspections { period: time_of(period) },
+  }
+
+  cohort = lamps.draw(20, seed)
+  full = Study(cohort, plan)
+  if full.records.is_empty() { return }
+
+  size = F64(full.records.size)
+  fewest = full.unfinished()
+  most = Study(cohort, plan.with_dropout_rate(1e300)).unfinished()
+  for count in 0..=full.records.size {
+    if fewest <= count <= most {
+      expect Study.tuned(cohort, plan, F64(count) / size).unfinished() == count
+      continue
+    }
+
+    _ = Study.tuned(cohort, plan, F64(count) / size) catch problem {
+      expect problem == :share_out_of_reach(F64(fewest) / size, F64(most) / size)
+      continue
+    }
+
+    panic("the share was accepted")
+  }
+}
+
 test "an empty table has no share" {
   plan = Plan { entry: :at(1000.0), end: :after(1.0) }
   expect Study.tuned(lamps.draw(each(0, 10), seed: 6), plan, 0.5) fails :nobody_entered
