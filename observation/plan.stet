@@ -2,6 +2,7 @@
 
 import ../common/numbers { NonNegative, Positive, forever }
 import ../common/problem { Problem }
+import ../common/search { first_age }
 import ../common/seeds { Seed }
 import ../truth/hazard { Hazard }
 import ./schedule { Inspections }
@@ -82,9 +83,14 @@ internal fn Plan.with_dropout_rate(self, rate: NonNegative) -> Plan {
   Plan { ..self, dropout: Dropout { ..@dropout, rate } }
 }
 
-// Returns the highest dropout rate at which this subject stays for this long, or infinity.
-internal fn Plan.rate_limit(self, seeds: PlanSeeds, id: Size, stay: F64) -> F64 {
-  exposure = @dropout.curve.accumulated(stay)
+// Returns the highest dropout rate at which this subject is still there at this age, or infinity.
+internal fn Plan.rate_limit(self, seeds: PlanSeeds, id: Size, age: F64) -> F64 {
+  // This has to round as `window` does. `age - entry` may be a little over the stay that's needed,
+  // and so take in some risk from a curve that only begins there.
+  entry = @entry_age(seeds, id)
+  too_short = first_age(0.0, age, stay => entry + stay >= age).nextafter(0.0)
+
+  exposure = @dropout.curve.accumulated(too_short)
   if exposure == 0.0 { forever } else { seeds.dropout.child(id).tolerance() / exposure }
 }
 

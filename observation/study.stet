@@ -141,7 +141,7 @@ pub fn Study.tuned(cohort: Cohort, plan: Plan, unfinished_share: Probability) ->
   seeds = plan.seeds(cohort.seed)
   limits = full.records.filter_map(record => {
     if record.outcome.is_unfinished() { return none }
-    plan.rate_limit(seeds, record.id, stay: record.outcome.upper() - record.entry)
+    plan.rate_limit(seeds, record.id, record.outcome.upper())
   })
 
   rate = rate_for(unfinished_share, full.records.size, limits)

@@ -2,6 +2,7 @@
 
 import math
 import ../common/numbers { Finite, NonNegative, Positive, forever }
+import ../common/search { first_age }
 
 // The risk of an event at each age, per unit of time, among those who haven't had it yet.
 pub type Hazard =
@@ -58,20 +59,6 @@ pub fn Hazard.age_at(self, risk: F64) -> F64 {
     :lines(points) => age_with_area(points, risk, is_sloped: true)
     :log_normal(_, _) | :sum(_) => first_age(0.0, forever, age => @accumulated(age) >= risk)
   }
-}
-
-// Returns the first age after `low` that passes the test, or `high` if none before it does. It
-// halves the count of floats between the two, so it needs at most 64 passes on any scale.
-fn first_age(low: F64, high: F64, is_reached: fn(F64) -> Bool) -> F64 {
-  var before = low.ordered_bits(), after = high.ordered_bits()
-  while before < after and after - before > 1 {
-    decreases after - before
-
-    middle = before + (after - before) / 2
-    if is_reached(F64.from_ordered_bits(middle)) { after = middle } else { before = middle }
-  }
-
-  F64.from_ordered_bits(after)
 }
 
 // The part of a curve from one of its points to the next. The last piece is flat, and never ends.
