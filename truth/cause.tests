@@ -65,6 +65,13 @@ test "even a huge effect doesn't strike where the hazard is zero" {
   expect 5.0 < age < 5.000001
 }
 
+test "a risk that has faded still strikes if a trait makes up for it" {
+  // From 40 on, the risk is 1e18 * exp(-age), which starts at 4.2.
+  effect = Effect { trait: "load", ratio: 1e18, from: 40.0 }
+  age = risk_of(:gompertz(rate: 1.0, growth: -1.0), [effect]).strike_age(steady(1.0, 0.0), 2.0)
+  expect age.is_near(-((-40.0).exp() - 1e-18).ln(), 1e-12)
+}
+
 test "nothing strikes at birth" (hazard: Hazard, load: History, ratio: Positive, tolerance: u8) {
   risk = risk_of(hazard, [Effect { trait: "load", ratio }])
   age = risk.strike_age([load, load], F64(tolerance) / 7.0) catch :too_large(_) { return }
