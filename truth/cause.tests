@@ -1,5 +1,5 @@
 import ../common/numbers { Finite }
-import ./hazard { Point }
+import ./hazard { Point, Points }
 import ./traits { Change }
 
 fn risk_of(take hazard: Hazard, take effects: List<Effect>) -> Risk {
@@ -70,6 +70,39 @@ test "a risk that has faded still strikes if a trait makes up for it" {
   effect = Effect { trait: "load", ratio: 1e18, from: 40.0 }
   age = risk_of(:gompertz(rate: 1.0, growth: -1.0), [effect]).strike_age(steady(1.0, 0.0), 2.0)
   expect age.is_near(-((-40.0).exp() - 1e-18).ln(), 1e-12)
+}
+
+// An effect can make up for a hazard that has fallen by exp of this much.
+type Fade = Int where 1 <= it <= 690
+
+test "only the product of the hazard and the effects counts, however it's split" (fade: Fade) {
+  from = F64(fade)
+  faded = (-from).exp()
+  fading = Hazard.gompertz(rate: 1.0, growth: -1.0)
+  points: Points = [
+    Point { age: 0.0, rate: 1.0 },
+    Point { age: 0.5, rate: faded },
+    Point { age: from, rate: faded },
+    Point { age: from + 2.0, rate: 3.0 * faded },
+  ]
+
+  // Each curve, and its area over this much time after `from`, once it's scaled back up.
+  time = each(0.25, 1.5)
+  (hazard, area) = each(
+    (fading, -(-time).expm1()),
+    (Hazard.steps(points), time),
+    (Hazard.lines(points), time + time * time / 2.0),
+    (Hazard.sum([fading, :steps(points), :constant(faded)]), 2.0 * time - (-time).expm1()),
+  )
+
+  // The second effect does nothing, but starts a stretch between two of the points.
+  risk = risk_of(hazard, [
+    Effect { trait: "load", ratio: from.exp(), from },
+    Effect { trait: "oil", ratio: 1.0, from: from + 1.0 },
+  ])
+
+  age = risk.strike_age(steady(1.0, 1.0), hazard.accumulated(from) + area)
+  expect age.is_near(from + time, 1e-9)
 }
 
 test "nothing strikes at birth" (hazard: Hazard, load: History, ratio: Positive, tolerance: u8) {
