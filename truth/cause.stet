@@ -40,18 +40,17 @@ pub fn Risk.strike_age(self, traits: [History], tolerance: F64) -> F64 fails Pro
   while from < forever {
     until = @next_change(traits, from)
     scale = @scale_at(traits, from)
-    start = @hazard.accumulated(from)
-    end = @hazard.accumulated(until)
+    area = @hazard.accumulated_between(from, until)
 
     // Some risk is always needed, or rounding could put a failure where the hazard is zero.
-    needed = max(start + left / scale, start.nextafter(forever))
+    needed = max(left / scale, 0.0.nextafter(forever))
 
     // The inverse may round to just outside this stretch.
-    if needed <= end {
-      return @hazard.age_at(needed).clamp(from.nextafter(forever), until)
+    if needed <= area {
+      return @hazard.age_after(from, needed).clamp(from.nextafter(forever), until)
     }
 
-    left -= scale * (end - start)
+    left -= scale * area
     from = until
   }
 

@@ -34,13 +34,13 @@ pub fn Hazard.accumulated(self, age: F64) -> F64 {
   require age >= 0.0
 
   match self {
-    :constant(rate) => flat_area(rate, age)
+    :constant(rate) => product(rate, age)
     :weibull(shape, scale) => (age / scale).pow(shape)
     :gompertz(rate, growth) => rate * grown(growth, age)
     :log_logistic(shape, median) => log1p_exp(shape * (age / median).ln())
     :log_normal(median, sigma) => normal_risk((age / median).ln() / sigma)
-    :steps(points) => area_under(points, age, is_sloped: false)
-    :lines(points) => area_under(points, age, is_sloped: true)
+    :steps(points) => area_under(points, 0.0, age, is_sloped: false)
+    :lines(points) => area_under(points, 0.0, age, is_sloped: true)
     :sum(parts) => math.sum_of(parts, part => part.accumulated(age))
   }
 }
@@ -55,9 +55,35 @@ pub fn Hazard.age_at(self, risk: F64) -> F64 {
     :weibull(shape, scale) => scale * risk.pow(1.0 / shape)
     :gompertz(rate, growth) => time_to_grow(growth, risk / rate)
     :log_logistic(shape, median) => median * (ln_expm1(risk) / shape).exp()
-    :steps(points) => age_with_area(points, risk, is_sloped: false)
-    :lines(points) => age_with_area(points, risk, is_sloped: true)
+    :steps(points) => age_with_area(points, 0.0, risk, is_sloped: false)
+    :lines(points) => age_with_area(points, 0.0, risk, is_sloped: true)
     :log_normal(_, _) | :sum(_) => first_age(0.0, forever, age => @accumulated(age) >= risk)
+  }
+}
+
+// Returns the area under the curve between two ages. Once a curve has faded, that's lost in the
+// rounding of its area from birth, and yet an effect may scale it up again. So the curves that can
+// fade are measured from `from`.
+internal fn Hazard.accumulated_between(self, from: F64, until: F64) -> F64 {
+  match self {
+    :gompertz(rate, growth) => product((growth * from).exp(), rate * grown(growth, until - from))
+    :steps(points) => area_under(points, from, until, is_sloped: false)
+    :lines(points) => area_under(points, from, until, is_sloped: true)
+    :sum(parts) => math.sum_of(parts, part => part.accumulated_between(from, until))
+    :constant(_) | :weibull(_, _) | :log_logistic(_, _) | :log_normal(_, _) =>
+      @accumulated(until) - @accumulated(from)
+  }
+}
+
+// The inverse of `accumulated_between`, for a risk that's over 0.
+internal fn Hazard.age_after(self, from: F64, risk: F64) -> F64 {
+  match self {
+    :gompertz(rate, growth) => from + time_to_grow(growth, risk / (growth * from).exp() / rate)
+    :steps(points) => age_with_area(points, from, risk, is_sloped: false)
+    :lines(points) => age_with_area(points, from, risk, is_sloped: true)
+    :sum(_) => first_age(from, forever, age => @accumulated_between(from, age) >= risk)
+    :constant(_) | :weibull(_, _) | :log_logistic(_, _) | :log_normal(_, _) =>
+      @age_at(@accumulated(from) + risk)
   }
 }
 
@@ -73,26 +99,37 @@ fn piece_at(points: [Point], index: Int, is_sloped: Bool) -> Piece {
 
 fn Piece.area_to(self, age: F64) -> F64 {
   time = age - @from
-  if @first_rate == @last_rate { return flat_area(@first_rate, time) }
+  if @first_rate == @last_rate { return product(@first_rate, time) }
   time * (@first_rate + (@last_rate - @first_rate) * (time / (@until - @from) / 2.0))
 }
 
-fn area_under(points: [Point], age: F64, is_sloped: Bool) -> F64 {
+// Cuts off any part of the piece that comes before this age.
+fn Piece.after(self, age: F64) -> Piece {
+  if age <= @from { return self }
+  rate = @first_rate + (@last_rate - @first_rate) * ((age - @from) / (@until - @from))
+  Piece { ..self, from: age, first_rate: rate }
+}
+
+fn last_passed(points: [Point], age: F64) -> Int {
+  points.partition_point(point => point.age <= age) - 1
+}
+
+fn area_under(points: [Point], from: F64, until: F64, is_sloped: Bool) -> F64 {
   var area = 0.0
-  for index, point in points {
-    if point.age >= age { break }
-    piece = piece_at(points, index, is_sloped)
-    area += piece.area_to(min(age, piece.until))
+  for index in last_passed(points, from)..points.size {
+    if points[index].age >= until { break }
+    piece = piece_at(points, index, is_sloped).after(from)
+    area += piece.area_to(min(until, piece.until))
   }
 
   area
 }
 
 // The inverse of `area_under`. It adds up the pieces in the same order, so that they round alike.
-fn age_with_area(points: [Point], area: F64, is_sloped: Bool) -> F64 {
+fn age_with_area(points: [Point], from: F64, area: F64, is_sloped: Bool) -> F64 {
   var before = 0.0
-  for index in 0..points.size {
-    piece = piece_at(points, index, is_sloped)
+  for index in last_passed(points, from)..points.size {
+    piece = piece_at(points, index, is_sloped).after(from)
     through = before + piece.area_to(piece.until)
     if through >= area {
       return first_age(piece.from, piece.until, age => before + piece.area_to(age) >= area)
@@ -117,9 +154,9 @@ fn normal_risk(z: F64) -> F64 {
     - (w * (-1.0 + w * (3.0 + w * (-15.0 + w * 105.0)))).log1p()
 }
 
-// A rate of zero adds no risk even over an infinite time, where the product would be NaN.
-fn flat_area(rate: F64, time: F64) -> F64 {
-  if rate == 0.0 { 0.0 } else { rate * time }
+// Zero times infinity is zero here, and not NaN, as a rate of zero adds no risk in any time.
+fn product(a: F64, b: F64) -> F64 {
+  if a == 0.0 or b == 0.0 { 0.0 } else { a * b }
 }
 
 // Returns the integral of exp(growth * t) from 0 to this time.

@@ -141,3 +141,12 @@ test "no curve gives a NaN or a negative number" (hazard: Hazard, number: NonNeg
     expect hazard.accumulated(x) >= 0.0 and hazard.age_at(x) >= 0.0
   }
 }
+
+test "a curve that's measured from a later age has the same areas" {
+  hazard = samples[each(0..samples.size)]
+  from = each(0.0, 0.5, 1.5, 2.25, 6.5)
+  until = from + each(0.25, 1.5, 9.0)
+  area = hazard.accumulated(until) - hazard.accumulated(from)
+  expect hazard.accumulated_between(from, until).is_near(area, 1e-12)
+  expect hazard.age_after(from, area).is_near(until, 1e-11)
+}
