@@ -48,6 +48,11 @@ test "inspections come each period after entry, and at the end" {
   expect all_made(Schedule(Inspections { period: 0.1 }, 0.0, 0.3, Seed(0))) == [0.1, 0.2, 0.3]
 }
 
+test "an inspection that's due at the end isn't made twice" {
+  // 3 * 0.3 rounds to just under 0.9.
+  expect all_made(Schedule(Inspections { period: 0.3 }, 0.0, 0.9, Seed(0))) == [0.3, 0.6, 0.9]
+}
+
 test "jitter is uniform, and the share that's missed is as asked" {
   inspections = Inspections { period: 2.0, jitter: 0.5, missed: 0.3 }
   ages = all_made(Schedule(inspections, 0.0, 20_001.0, Seed(1)))
