@@ -53,6 +53,22 @@ test "an inspection that's due at the end isn't made twice" {
   expect all_made(Schedule(Inspections { period: 0.3 }, 0.0, 0.9, Seed(0))) == [0.3, 0.6, 0.9]
 }
 
+type Few = Int where 1 <= it <= 99
+
+test "a study has an inspection for each period that it begins, and no more" (
+  entry: Few,
+  period: Few,
+  count: Few,
+) {
+  // The times are in tenths, months or days of a year, so they have to be rounded.
+  unit = each(10.0, 12.0, 365.25)
+  inspections = Inspections { period: F64(period) / unit }
+  start = F64(entry) / unit
+  end = each(start + F64(count * period) / unit, F64(entry + count * period) / unit)
+  expect all_made(Schedule(inspections, start, end, Seed(0))).size == count
+  expect all_made(Schedule(inspections, start, end * (1.0 + 1e-14), Seed(0))).size == count + 1
+}
+
 test "jitter is uniform, and the share that's missed is as asked" {
   inspections = Inspections { period: 2.0, jitter: 0.5, missed: 0.3 }
   ages = all_made(Schedule(inspections, 0.0, 20_001.0, Seed(1)))
