@@ -99,9 +99,11 @@ fn Schedule.made_in(self, block: Int) -> List<F64> {
   ages
 }
 
-// One that would come after the end is the closing one.
+// One that would come after the end, or only misses it by rounding, is the closing one.
 fn Schedule.age_of(self, number: Int) -> F64 {
   Inspections { period, jitter, .. } = @inspections
   shift = jitter / period * (2.0 * @seed.child(2 * number).uniform() - 1.0)
-  min(@entry + period * (F64(number) + shift), @end)
+  age = @entry + period * (F64(number) + shift)
+  rounding = min(4.0 * F64.epsilon() * @end, period / 2.0)
+  if age < @end - rounding { age } else { @end }
 }

@@ -120,6 +120,11 @@ test "a subject can have 2^53 inspections, and no more" {
   expect Schedule(inspections, 0.0, 2.0.powi(53) + 2.0, Seed(2)) fails :too_large(_)
 }
 
+test "even the shortest period isn't taken for rounding" {
+  end = 2.0.powi(53)
+  expect Schedule(Inspections { period: 1.0 }, 0.0, end, Seed(2)).around(end) == (end - 1.0, end)
+}
+
 test "an inspection that's due at the end may come early" {
   inspections = Inspections { period: 1.0, jitter: 0.4 }
   befores = List.filled_by(2000, seed => Schedule(inspections, 0.0, 3.0, Seed(seed)).around(3.0).0)
