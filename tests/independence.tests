@@ -128,3 +128,10 @@ test "seeds and replicates that are far apart, or negative, have their own numbe
   replicates = numbers.map(replicate => Study(cohorts[0], Plan { ..staggered, replicate }))
   expect are_distinct(replicates.map(study => study.records[0].entry))
 }
+
+test "a huge replicate isn't a small one again" {
+  cohort = lamps.draw(1, seed: 5)
+  (huge, small) = each((1 << 62, 0), (Int.min_value(), 0), (Int.max_value(), -1))
+  expect Study(cohort, Plan { ..staggered, replicate: huge }).records
+    != Study(cohort, Plan { ..staggered, replicate: small }).records
+}
