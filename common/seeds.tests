@@ -17,3 +17,11 @@ test "neighboring branches are independent" {
 test "a name's children aren't the seeds of longer names" {
   expect Seed(1).named("a").child('b') != Seed(1).named("ab")
 }
+
+test "every bit of a seed's number and of a child's index counts" (number: Int, index: Int) {
+  bit = each(0..64)
+  flip = if bit == 63 { Int.min_value() } else { 1 << bit }
+  drawn = Seed(number).child(index).uniform()
+  expect Seed(number ^ flip).child(index).uniform() != drawn
+  expect Seed(number).child(index ^ flip).uniform() != drawn
+}
