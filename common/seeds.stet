@@ -8,8 +8,10 @@ pub type Seed { key: u64 }
 pub fn Seed.new(number: Int) -> Seed { Seed { key: u64.wrap(number) } }
 
 pub fn Seed.child(self, index: Int) -> Seed {
+  // The streams repeat after 2^62 indexes, so the nearest multiple of that goes in too.
+  lap = (index +% (1 << 61)) >> 62
   var rng = random.stream(@key, index)
-  Seed { key: rng.next() }
+  Seed { key: rng.next() ^ u64.wrap(lap) }
 }
 
 // The size goes in first, so that no name's branch grows out of a shorter name's.
