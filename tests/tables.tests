@@ -141,3 +141,27 @@ test "a trait's values and ages are written with all their digits" (
     expect csv.rows(table, ',')[1][2..].map(cell => number(cell)) == [F64(age), F64(second)]
   }
 }
+
+test "a table's cause cells tell each cause from the other, and from none" (a: Text, b: Text) {
+  if a == b { return }
+  hazard = lifetimes.Hazard.gompertz(rate: 0.5, growth: -1.0)
+  cohort =
+    Model { causes: [Cause { name: a, hazard }, Cause { name: b, hazard }] }.draw(60, seed: 1)
+  study = Study(cohort, Plan { end: :after(99.0) })
+
+  is_true = each(true, false)
+  table = (if is_true {
+    lifetimes.true_csv(cohort)
+  } else {
+    lifetimes.observed_csv(study)
+  }) catch _ {
+    expect a == "" or b == ""
+    return
+  }
+
+  cells = csv.rows(table, ',')[1..].map(row => row[row.size - 1])
+  for id, subject in cohort.subjects {
+    expect cohort.cause_names.find(cells[id]) == subject.failure?.cause
+    expect cells[id].is_empty() == (subject.failure is none)
+  }
+}
