@@ -100,7 +100,8 @@ with many cohorts, tune once on a large one, and reuse that study's `plan`.
 | `observed_csv(study)` | id, entry, lower, upper, outcome, cause, and each trait at entry |
 | `true_changes_csv(cohort)`, `observed_changes_csv(study)` | id, trait, age and value, for each later change |
 
-Infinity is written `Inf`, and a cause that isn't known is empty.
+Infinity is written `Inf`, and a cause that isn't known is empty. So the first two tables refuse a cause
+whose name is empty, as they do a trait that has the name of another column.
 
 ## Mistakes, seeds and speed
 A number's range is in its type, so a negative rate doesn't compile, or panics if it's computed. Check

@@ -50,6 +50,6 @@ test "a trait can't take a column's name" {
 
 test "a cause with no name can't be written" {
   truth = Model { causes: [Cause { name: "", hazard: at_five }] }.draw(1, seed: 0)
-  expect true_csv(truth) fails _
-  expect observed_csv(Study(truth, Plan { end: :after(9.0) })) fails _
+  expect true_csv(truth) fails :unnamed_cause
+  expect observed_csv(Study(truth, Plan { end: :after(9.0) })) fails :unnamed_cause
 }

@@ -5,6 +5,7 @@ part of lifetimes
 
 // Returns a row for each subject: id, lifetime, cause, and each trait's value at birth.
 pub fn true_csv(truth: Cohort) -> Text fails Problem {
+  check_named(truth.cause_names)
   var out = with_header(["id", "lifetime", "cause"], truth.trait_names)
   for id, subject in truth.subjects {
     out.write_cell("{id}")
@@ -20,6 +21,7 @@ pub fn true_csv(truth: Cohort) -> Text fails Problem {
 // Returns a row for each record: id, entry, lower, upper, outcome, cause, and each trait's value at
 // entry.
 pub fn observed_csv(seen: Study) -> Text fails Problem {
+  check_named(seen.cause_names)
   var out = with_header(["id", "entry", "lower", "upper", "outcome", "cause"], seen.trait_names)
   for record in seen.records {
     out.write_cell("{record.id}")
@@ -53,6 +55,11 @@ pub fn observed_changes_csv(seen: Study) -> Text {
   }
 
   out.take_text()
+}
+
+// An empty cell means that no cause is known.
+fn check_named(cause_names: [Text]) fails Problem {
+  if cause_names.any(name => name.is_empty()) { fail :unnamed_cause }
 }
 
 fn with_header(columns: [Text], trait_names: [Text]) -> csv.Writer fails Problem {

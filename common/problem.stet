@@ -13,6 +13,7 @@ pub type Problem =
   | share_out_of_reach(lowest: F64, highest: F64)
   | dropout_too_abrupt
   | column_taken(name: Text)
+  | unnamed_cause
   | too_large(what: Text)
 
 Problem is Shown {
@@ -31,6 +32,8 @@ Problem is Shown {
         "dropout can only give a share of unfinished cases from {lowest} to {highest}"
       :dropout_too_abrupt => "the dropout curve is so steep that no rate gives that share"
       :column_taken(name) => "the trait {name} has the name of another column in the table"
+      :unnamed_cause =>
+        "a cause has no name, so the table would show its failures as having no cause"
       :too_large(what) => "{what} is beyond what a 64-bit float can hold"
     }
   }
