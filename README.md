@@ -105,8 +105,9 @@ whose name is empty, as they do a trait that has the name of another column.
 
 ## Mistakes, seeds and speed
 A number's range is in its type, so a negative rate doesn't compile, or panics if it's computed. Check
-one from outside with `Positive.of(x)`, `Points.of(list)` and the like. Other mistakes, such as an
-effect of an unknown trait, fail with a `Problem` that says what's wrong.
+one from outside with `Positive.of(x)`, `Points.of(list)` and the like, and the chance of a missed
+inspection with `BelowOne.of(x)`. Other mistakes, such as an effect of an unknown trait, fail with a
+`Problem` that says what's wrong.
 
 A seed repeats its data, and a larger cohort starts with the same subjects. Each cause, trait and part
 of a plan has its own random numbers, so changing one leaves the others' alone.

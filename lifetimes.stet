@@ -29,6 +29,7 @@ pub type Finite = numbers.Finite
 pub type NonNegative = numbers.NonNegative
 pub type Positive = numbers.Positive
 pub type Probability = numbers.Probability
+pub type BelowOne = numbers.BelowOne
 
 pub type Problem = problem.Problem
 

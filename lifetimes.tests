@@ -53,3 +53,9 @@ test "a cause with no name can't be written" {
   expect true_csv(truth) fails :unnamed_cause
   expect observed_csv(Study(truth, Plan { end: :after(9.0) })) fails :unnamed_cause
 }
+
+test "a chance of missing an inspection can be checked before it's used" (number: F64) {
+  chance = each(number, 0.0, 1.0)
+  expect BelowOne.of(chance).map(missed => F64(Inspections { period: 1.0, missed }.missed))
+    == if 0.0 <= chance < 1.0 { chance } else { none }
+}

@@ -4,6 +4,7 @@ pub type Finite = F64 where F64.min_value() <= it <= F64.max_value()
 pub type NonNegative = F64 where 0.0 <= it <= F64.max_value()
 pub type Positive = F64 where 0.0 < it <= F64.max_value()
 pub type Probability = F64 where 0.0 <= it <= 1.0
+pub type BelowOne = F64 where 0.0 <= it < 1.0
 
 // The age of something that never happens.
 pub const forever = F64.infinity()

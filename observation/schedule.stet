@@ -1,7 +1,7 @@
 // Periodic inspections. Each one's age is worked out from its number, so finding the two around a
 // failure doesn't take a pass over the rest.
 
-import ../common/numbers { NonNegative, Positive }
+import ../common/numbers { BelowOne, NonNegative, Positive }
 import ../common/problem { Problem }
 import ../common/seeds { Seed }
 
@@ -12,7 +12,7 @@ pub data Inspections {
   // Each is early or late by up to this much, uniformly. It can be at most half the period.
   jitter: NonNegative = 0.0,
   // The chance that each is skipped.
-  missed: F64 where 0.0 <= it < 1.0 = 0.0,
+  missed: BelowOne = 0.0,
 }
 
 // One subject's inspections. Number 0 is at entry, and `closing` is at the end.
