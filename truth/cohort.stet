@@ -70,6 +70,9 @@ pub fn Model.draw(self, count: Size, seed: Int) -> Cohort fails Problem {
 
 // In a tie, the cause that's listed first wins.
 fn first_to_strike(ages: [F64]) -> Failure? {
+  // A NaN would pass for a cause that never strikes.
+  require ages.all(age => age > 0.0)
+
   claim (result is none) == every age in ages { not (age < forever) }
   claim if result is some(failure) {
     failure.cause < ages.size and ages[failure.cause] == failure.age and every cause, age in ages {

@@ -67,7 +67,8 @@ pub fn draw_history(trait: Trait, id: Size, seed: Seed) -> History fails Problem
     }
     :normal(mean, sd) => unchanging(trait, mean + sd * seed.normal())
     :switches_on(hazard) => {
-      age = NonNegative.of(hazard.age_at(seed.tolerance())) else return History { initial: 0.0 }
+      age = hazard.age_at(seed.tolerance())
+      if age == forever { return History { initial: 0.0 } }
       History { initial: 0.0, changes: [Change { age, value: 1.0 }] }
     }
     :given(histories) => histories.get(id) else fail :too_few_histories(trait.name, histories.size)
