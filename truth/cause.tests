@@ -65,6 +65,10 @@ test "even a huge effect doesn't strike where the hazard is zero" {
   expect 5.0 < age < 5.000001
 }
 
+test "even a tolerance of zero needs some risk" {
+  expect risk_of(:constant(0.0), []).strike_age([], 0.0) == forever
+}
+
 test "a risk that has faded still strikes if a trait makes up for it" {
   // From 40 on, the risk is 1e18 * exp(-age), which starts at 4.2.
   effect = Effect { trait: "load", ratio: 1e18, from: 40.0 }

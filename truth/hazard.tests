@@ -150,3 +150,7 @@ test "a curve that's measured from a later age has the same areas" {
   expect hazard.accumulated_between(from, until).is_near(area, 1e-12)
   expect hazard.age_after(from, area).is_near(until, 1e-11)
 }
+
+test "a growth that overflows, of a rate that underflows, gives no NaN" {
+  expect Hazard.gompertz(rate: 5e-324, growth: 1.0).accumulated_between(710.0, 710.25) >= 0.0
+}
