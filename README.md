@@ -113,7 +113,8 @@ A seed repeats its data, and a larger cohort starts with the same subjects. Each
 of a plan has its own random numbers, so changing one leaves the others' alone.
 
 With two causes, a million subjects take about a second to draw, and one or two more to tune and
-observe. A log-normal or summed hazard is inverted by search, and then drawing takes about ten.
+observe. A log-normal or summed hazard is inverted by search, and then drawing takes about ten. The time
+also grows with the square of a cause's number of age-limited effects, to about a minute for a hundred.
 
 ## What's proved, and what's tested
 Proved, of every cohort and study that's returned:
@@ -150,7 +151,8 @@ Checked on every call:
 
 Only tested:
 - That lifetimes, causes and traits follow the model. The tests compare them with numerical
-  integration and with known distributions, and try the curves in very large and small units of time.
+  integration and with known distributions, and try the curves in very large and small units of time,
+  and with effects that scale a faded curve back up.
 - That random ages of entry, dropout and inspection follow the plan, that an interval is between
   neighboring inspections, and that a dropout is last seen at its last inspection. A likelihood analysis
   of a masked study is tested to peak near the true parameters.
@@ -159,5 +161,5 @@ Only tested:
   no numbers.
 - That an unfinished record's outcome doesn't hint at a failure that wasn't seen.
 - That the CSV tables hold the records with all their digits, and join by id.
-- That tuning finds a rate when there is one, which models are refused, and that seeds repeat. Only the
-  demo's test pins what a seed draws.
+- That tuning finds a rate when there is one, and otherwise gives the range that's possible.
+- Which models are refused, and that seeds repeat. Only the demo's test pins what a seed draws.
