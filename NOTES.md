@@ -1,19 +1,7 @@
 # Notes
 
 ## Open questions about the spec
-- **Is a failure seen if the subject drops out before the next inspection?** Here it isn't. The
-  record ends at the last inspection that the subject passed, and counts as unfinished.
-- **Is the "share of unfinished cases" of everyone, or of those who entered?** Here it's of the
-  observed table, so subjects who were left out don't count.
-- **Do traits "scale it over time" because they change, or because their effect does?** Here both
-  can, in steps.
-- **Should a record show a trait's changes that no inspector could have seen?** Here it has their exact
-  ages, even before entry, and between a failure and the inspection that finds it. So a subject may seem
-  to start a treatment after it failed. The alternative is just the values at each inspection passed.
-- **Should the tables refuse a cause named `NA`, `None` or the like?** Here they're written as given,
-  though R or pandas would by default read one as missing. Only an empty name is refused.
-- **Should a curve be refused if its formula overflows?** Here it isn't, and its lifetimes may be wrong.
-  That takes a ratio of about 1e308, as when a Gompertz rate times the traits' effect is under 1e-308.
+None.
 
 ## What must always hold
 1. Every observed interval contains the true failure time.
@@ -29,21 +17,41 @@
 9. Causes, traits, subjects and the parts of a plan never share random numbers. A new seed renews them
    all, and a new replicate renews all of the plan's.
 10. The CSV tables say what the records say, and a subject has the same id in each.
+11. Subjects drop out just as the chance of staying says. That chance is truth, so it's in no record
+    and no observed table.
+12. A subject keeps its random numbers, so raising its risk of dropout never makes it leave later,
+    rounding aside.
+13. A record has nothing of a hidden trait, and of a measured one only what was read.
+14. Hiding or measuring a trait changes nothing else in a study.
 
 ## Other rules
 - A lifetime is always over 0. One too long for a 64-bit float counts as never failing.
 - If two causes strike at the same age, the one that's listed first wins.
 - A failure at the very age of entry is left out. One at the very age of an inspection, of dropout or
   of the study's end counts as coming first.
+- A failure isn't seen if the subject drops out before the next inspection. The record ends at the
+  last inspection that the subject passed, and counts as unfinished.
 - A subject that drops out before its first inspection stays in the table, last seen at entry.
 - An inspection that's due at the study's end, but for rounding, is the closing one.
 - Effects of one trait whose ages overlap multiply. An effect holds from `from` up to, but not at,
   `until`.
-- Traits don't depend on failure, so a history can go on past it. A record's histories run to the
-  last age in its outcome, with their exact ages of change. Stopping them at the failure would give
-  away its place in the interval.
+- A dropout effect's `from` and `until` count time since entry. It uses the trait's true value at the
+  subject's current age, whatever the study sees of that trait.
+- Traits don't depend on failure, so a history can go on past it. A record has a trait that's neither
+  hidden nor measured from birth to the last age in its outcome, with its exact ages of change.
+  Stopping it at the failure would give away its place in the interval.
+- A measured trait is read at entry, and at each inspection that's made and finds the subject present
+  and working. A reading includes a change at that very age, as floats compare: the third inspection
+  of a period of 0.3 comes just before a change at 0.9.
 - Traits that scale a risk by more than exp(705) or less than exp(-705), before that cause would have
   struck, are refused. So are more than 2^53 inspections of one subject.
+- Effects that scale dropout beyond those limits are refused for any subject that enters, from its
+  entry up to, but not at, the study's end. That's so even if it fails or leaves first, or the rate is 0.
+- A plan is refused if it names a trait that the cohort doesn't have, has an effect whose `until` is
+  before its `from`, lists a trait twice among the hidden and the measured, or measures one with no
+  inspections.
+- The chance of staying to an age counts a subject that leaves at that very age as still there. Asking
+  about an id with no record is refused, and an age that's NaN panics.
 - Tuning ignores the rate that the plan came with, and rounds half a record up. That's in floating
   point, where 0.145 of 100 records is just under 14.5.
 - Renaming a cause or a trait changes its random numbers. Reordering them doesn't.
