@@ -3,6 +3,7 @@
 import ../common/numbers { NonNegative, Positive, forever }
 import ../common/problem { Problem }
 import ./hazard { Hazard }
+import ./stretch { Stretch }
 import ./traits { History }
 
 // A subject's risk is the hazard, which is for traits of 0, times each effect that's in force.
@@ -34,33 +35,24 @@ pub fn Risk.new(cause: Cause, trait_names: [Text]) -> Risk fails Problem {
 }
 
 // Returns the age at which a subject with these traits has accumulated `tolerance` of this risk, or
-// infinity if it never does. The scale is constant between changes, so no integration is needed.
+// infinity if it never does.
 pub fn Risk.strike_age(self, traits: [History], tolerance: F64) -> F64 fails Problem {
   var from = 0.0, left = tolerance
   while from < forever {
-    until = @next_change(traits, from)
-    scale = @scale_at(traits, from)
-    area = @hazard.accumulated_between(from, until)
-
-    // Some risk is always needed, or rounding could put a failure where the hazard is zero.
-    needed = max(left / scale, 0.0.nextafter(forever))
-
-    // The inverse may round to just outside this stretch.
-    if needed <= area {
-      return @hazard.age_after(from, needed).clamp(from.nextafter(forever), until)
-    }
-
-    left -= scale * area
+    until = min(@next_bound(from), @next_change(traits, from))
+    stretch = Stretch { from, until, scale: @scale_at(traits, age: from, time: from) }
+    if stretch.strike(@hazard, edit left) is some(age) { return age }
     from = until
   }
 
   forever
 }
 
-fn Risk.scale_at(self, traits: [History], age: F64) -> F64 fails Problem {
+// Traits go by age, and effects by the time on the hazard's clock. For a cause, those are the same.
+fn Risk.scale_at(self, traits: [History], age: F64, time: F64) -> F64 fails Problem {
   var log_scale = 0.0
   for term in @terms {
-    if term.from <= age < term.until {
+    if term.from <= time < term.until {
       log_scale += term.log_ratio * traits[term.trait].value_at(age)
     }
   }
@@ -72,14 +64,21 @@ fn Risk.scale_at(self, traits: [History], age: F64) -> F64 fails Problem {
   log_scale.exp()
 }
 
-// Returns the first age after this one at which the scale may change, or infinity.
-fn Risk.next_change(self, traits: [History], age: F64) -> F64 {
+// Returns the first time after this one at which an effect starts or ends, or infinity.
+fn Risk.next_bound(self, time: F64) -> F64 {
   var next = forever
   for term in @terms {
-    for change in [term.from, term.until, traits[term.trait].next_change(age)] {
-      if age < change < next { next = change }
+    for bound in [term.from, term.until] {
+      if time < bound < next { next = bound }
     }
   }
 
+  next
+}
+
+// Returns the first age after this one at which an effect's trait changes, or infinity.
+fn Risk.next_change(self, traits: [History], age: F64) -> F64 {
+  var next = forever
+  for term in @terms { next = min(next, traits[term.trait].next_change(age)) }
   next
 }
