@@ -4,7 +4,9 @@ import ../common/numbers { NonNegative, Positive, forever }
 import ../common/problem { Problem }
 import ../common/search { first_age }
 import ../common/seeds { Seed }
+import ../truth/cause { Cause, Effect, Risk }
 import ../truth/hazard { Hazard }
+import ../truth/stretch { Stretch }
 import ./schedule { Inspections }
 
 pub data Plan {
@@ -23,8 +25,13 @@ pub type Entry = at(NonNegative) | uniform(low: NonNegative, high: NonNegative)
 // The study ends this long after each subject's entry, or when each reaches this age.
 pub type End = after(Positive) | at_age(Positive)
 
-// The risk of dropping out is `rate` times the curve, which goes by the time since entry.
-pub data Dropout { rate: NonNegative = 0.0, curve: Hazard = :constant(1.0) }
+// The risk of dropping out is `rate`, times the curve, times each effect that's in force. The curve
+// and each effect's `from` and `until` go by the time since entry.
+pub data Dropout {
+  rate: NonNegative = 0.0,
+  curve: Hazard = :constant(1.0),
+  effects: List<Effect> = [],
+}
 
 // One subject's ages at entry, at the study's end, and at dropout, which may be later than the end.
 pub data Window { entry: F64, end: F64, dropout: F64 }
@@ -53,8 +60,14 @@ internal fn Plan.validate(self) fails Problem {
   if @inspections is some(inspections) { inspections.validate() }
 }
 
-// The plan has to be valid.
-internal fn Plan.window(self, seeds: PlanSeeds, id: Size) -> Window {
+// Checks the effects, and matches them with their traits. The result leaves out the rate.
+internal fn Dropout.risk(self, trait_names: [Text]) -> Risk fails Problem {
+  Risk(Cause { name: "dropout", hazard: @curve, effects: @effects }, trait_names)
+}
+
+// The plan has to be valid. Here and below, the stretches say how the effects scale this subject's
+// risk of dropout.
+internal fn Plan.window(self, seeds: PlanSeeds, id: Size, stretches: [Stretch]) -> Window {
   claim identical(result.entry, @entry_age(seeds, id))
   claim match @end {
     :after(time) => result.end == result.entry + time
@@ -64,7 +77,7 @@ internal fn Plan.window(self, seeds: PlanSeeds, id: Size) -> Window {
   claim if @dropout.rate == 0.0 { result.dropout == forever }
 
   entry = @entry_age(seeds, id)
-  stay = @dropout.stay(seeds.dropout.child(id).tolerance())
+  stay = @dropout.stay(stretches, seeds.dropout.child(id).tolerance())
   Window { entry, end: @end_age(entry), dropout: entry + stay }
 }
 
@@ -84,14 +97,24 @@ internal fn Plan.with_dropout_rate(self, rate: NonNegative) -> Plan {
 }
 
 // Returns the highest dropout rate at which this subject is still there at this age, or infinity.
-internal fn Plan.rate_limit(self, seeds: PlanSeeds, id: Size, age: F64) -> F64 {
-  // This has to round as `window` does. `age - entry` may be a little over the stay that's needed,
-  // and so take in some risk from a curve that only begins there.
-  entry = @entry_age(seeds, id)
-  too_short = first_age(0.0, age, stay => entry + stay >= age).nextafter(0.0)
+internal fn Plan.rate_limit(
+  self,
+  seeds: PlanSeeds,
+  id: Size,
+  stretches: [Stretch],
+  age: F64,
+) -> F64 {
+  time = time_before(age, @entry_age(seeds, id))
+  tolerance = seeds.dropout.child(id).tolerance()
 
-  exposure = @dropout.curve.accumulated(too_short)
-  if exposure == 0.0 { forever } else { seeds.dropout.child(id).tolerance() / exposure }
+  // The risk is in proportion to the rate. At a rate of 1, large effects may make it overflow.
+  for rate in [1.0, F64.epsilon()] {
+    risk = @dropout.risk_by(stretches, time, rate)
+    if risk == 0.0 { return forever }
+    if risk < forever { return tolerance / risk * rate }
+  }
+
+  0.0
 }
 
 // Entry ages are in order, the study ends at a finite age that's no earlier than any of them, and
@@ -112,6 +135,13 @@ pub spec fn makes_sense(plan: Plan) -> Bool {
     and if plan.inspections is some(inspections) { inspections.jitter / inspections.period <= 0.5 }
 }
 
+// Each effect on dropout is of one of these traits, and doesn't end before it starts.
+pub spec fn has_sound_effects(plan: Plan, trait_names: [Text]) -> Bool {
+  every effect in plan.dropout.effects {
+    trait_names.has(effect.trait) and effect.from <= effect.until
+  }
+}
+
 fn Entry.range(self) -> (F64, F64) {
   match self {
     :at(age) => (age, age)
@@ -119,7 +149,7 @@ fn Entry.range(self) -> (F64, F64) {
   }
 }
 
-fn Plan.end_age(self, entry: F64) -> F64 {
+internal fn Plan.end_age(self, entry: F64) -> F64 {
   match @end {
     :after(time) => entry + time
     :at_age(age) => age
@@ -127,6 +157,35 @@ fn Plan.end_age(self, entry: F64) -> F64 {
 }
 
 // Returns the time from entry to dropout, or infinity.
-fn Dropout.stay(self, tolerance: F64) -> F64 {
-  if @rate == 0.0 { forever } else { @curve.age_at(tolerance / @rate) }
+fn Dropout.stay(self, stretches: [Stretch], tolerance: F64) -> F64 {
+  if @rate == 0.0 { return forever }
+  if stretches.is_empty() { return @curve.age_at(tolerance / @rate) }
+
+  var left = tolerance
+  for stretch in stretches {
+    if stretch.times(@rate).strike(@curve, edit left) is some(time) { return time }
+  }
+
+  forever
+}
+
+// Returns the risk that builds up in this time since entry, at a rate that's over 0. It's the
+// inverse of `stay`.
+fn Dropout.risk_by(self, stretches: [Stretch], time: F64, rate: F64) -> F64 {
+  if stretches.is_empty() { return rate * @curve.accumulated(time) }
+
+  var risk = 0.0
+  for stretch in stretches {
+    // Past an infinite risk, a stretch's own may be NaN.
+    if time <= stretch.from or risk == forever { break }
+    risk += stretch.times(rate).risk_by(@curve, time)
+  }
+
+  risk
+}
+
+// Returns the longest stay that ends before this age, rounding as `window` does. `age - entry` may
+// be a little over that, and so take in some risk from a curve that only begins there.
+fn time_before(age: F64, entry: F64) -> F64 {
+  first_age(0.0, age, stay => entry + stay >= age).nextafter(0.0)
 }

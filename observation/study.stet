@@ -3,12 +3,13 @@
 import ../common/numbers { Probability }
 import ../common/problem { Problem }
 import ../truth/cohort { Cohort }
+import ../truth/stretch { Stretch }
 import ../truth/traits { History, is_known_by }
 import ./outcome {
   Outcome, gives_true_reason, inspect, is_complete, is_exact, is_failure, is_truthful, last_age_in,
   watch,
 }
-import ./plan { Dropout, Plan, Window, makes_sense }
+import ./plan { Dropout, Plan, Window, has_sound_effects, makes_sense }
 import ./tuning { nearest_count, rate_for }
 
 pub type Study {
@@ -19,7 +20,11 @@ pub type Study {
   pub readonly records: List<Record>,
   // How many subjects had failed by the age at which they would have entered.
   pub readonly left_out: Size,
+  // How the true traits scale each record's risk of dropout. It's private, since it's truth.
+  stretches: List<List<Stretch>>,
 }
+
+pub Study is Equal
 
 // The traits' histories stop at the last age in the outcome.
 pub data Record { id: Size, entry: F64, outcome: Outcome, traits: List<History> }
@@ -32,12 +37,13 @@ pub fn Study.new(cohort: Cohort, plan: Plan) -> Study fails Problem {
       and result.trait_names == cohort.trait_names
   }
 
-  // A plan that makes sense is accepted, unless its inspections are refused as too many. The limit
-  // on those is only tested.
-  claim if not makes_sense(plan) {
+  // A plan that makes sense is accepted, unless its inspections are refused as too many, or its
+  // effects as too large. The limits on those are only tested.
+  claim if not (makes_sense(plan) and has_sound_effects(plan, cohort.trait_names)) {
     fails
   } else {
-    succeeds or plan.inspections is not none and fails :too_large(_)
+    succeeds
+      or (plan.inspections is not none or plan.dropout.effects.size > 0) and fails :too_large(_)
   }
 
   // Every record tells the truth about its own subject.
@@ -85,17 +91,20 @@ pub fn Study.new(cohort: Cohort, plan: Plan) -> Study fails Problem {
   }
 
   plan.validate()
+  risk = plan.dropout.risk(cohort.trait_names)
   seeds = plan.seeds(cohort.seed)
 
-  var records = List<Record>(), left_out: Size = 0
+  var records = List<Record>(), stretches = List<List<Stretch>>(), left_out: Size = 0
   for id, subject in cohort.subjects {
-    window = plan.window(seeds, id)
-    prove enters(cohort, plan, id) == not (subject.lifetime() <= window.entry)
-    if subject.lifetime() <= window.entry {
+    entry = plan.entry_age(seeds, id)
+    prove enters(cohort, plan, id) == not (subject.lifetime() <= entry)
+    if subject.lifetime() <= entry {
       left_out += 1
       continue
     }
 
+    own_stretches = risk.stretches(subject.traits, entry, plan.end_age(entry))
+    window = plan.window(seeds, id, own_stretches)
     outcome = match plan.inspections {
       some(inspections) =>
         inspect(subject.failure, window, inspections, seeds.inspections.child(id))
@@ -104,7 +113,8 @@ pub fn Study.new(cohort: Cohort, plan: Plan) -> Study fails Problem {
 
     last_age = if outcome.is_unfinished() { outcome.lower() } else { outcome.upper() }
     traits = subject.traits.map(history => history.up_to(last_age))
-    records.push(Record { id, entry: window.entry, outcome, traits })
+    records.push(Record { id, entry, outcome, traits })
+    stretches.push(own_stretches)
   }
 
   Study {
@@ -113,6 +123,7 @@ pub fn Study.new(cohort: Cohort, plan: Plan) -> Study fails Problem {
     trait_names: cohort.trait_names,
     records,
     left_out,
+    stretches,
   }
 }
 
@@ -128,7 +139,7 @@ pub fn Study.tuned(cohort: Cohort, plan: Plan, unfinished_share: Probability) ->
   claim if succeeds {
     identical(result.plan, Plan {
       ..plan,
-      dropout: Dropout { rate: result.plan.dropout.rate, curve: plan.dropout.curve },
+      dropout: Dropout { ..plan.dropout, rate: result.plan.dropout.rate },
     })
   }
 
@@ -139,10 +150,11 @@ pub fn Study.tuned(cohort: Cohort, plan: Plan, unfinished_share: Probability) ->
 
   full = Study(cohort, plan.with_dropout_rate(0.0))
   seeds = plan.seeds(cohort.seed)
-  limits = full.records.filter_map(record => {
-    if record.outcome.is_unfinished() { return none }
-    plan.rate_limit(seeds, record.id, record.outcome.upper())
-  })
+  var limits = List<F64>()
+  for at, record in full.records {
+    if record.outcome.is_unfinished() { continue }
+    limits.push(plan.rate_limit(seeds, record.id, full.stretches[at], record.outcome.upper()))
+  }
 
   rate = rate_for(unfinished_share, full.records.size, limits)
   study = Study(cohort, plan.with_dropout_rate(rate))
@@ -163,7 +175,16 @@ pub fn Study.unfinished(self) -> Size {
 }
 
 spec fn window_of(cohort: Cohort, plan: Plan, id: Size) -> Window {
-  plan.window(plan.seeds(cohort.seed), id)
+  seeds = plan.seeds(cohort.seed)
+  entry = plan.entry_age(seeds, id)
+
+  // The claims only ask about studies that weren't refused.
+  stretches = plan.dropout.risk(cohort.trait_names)
+      .stretches(cohort.subjects[id].traits, entry, plan.end_age(entry)) catch _ {
+    []
+  }
+
+  plan.window(seeds, id, stretches)
 }
 
 spec fn has_traits_to_its_end(record: Record, truth: [History]) -> Bool {

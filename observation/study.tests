@@ -2,6 +2,7 @@ import ../common/statistics { fits, is_share_near }
 import ../truth/cause { Cause }
 import ../truth/cohort { Model }
 import ../truth/traits { Trait }
+import ./any_plan { versions }
 import ./plan { Dropout }
 import ./schedule { Inspections }
 
@@ -140,8 +141,12 @@ test "changing one part of a plan leaves the other parts' draws alone" {
   }
 }
 
-test "any plan tells the truth or is refused, and leaves the cohort alone" (plan: Plan, seed: Int) {
+test "any plan tells the truth or is refused, and leaves the cohort alone" (
+  drawn: Plan,
+  seed: Int,
+) {
   cohort = pumps.draw(10, seed)
+  plan = each(versions(drawn, cohort.trait_names))
   study = Study(cohort, plan) catch _ { return }
   expect cohort.subjects == pumps.draw(10, seed).subjects
   for record in study.records {

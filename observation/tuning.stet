@@ -23,7 +23,8 @@ pub fn rate_for(share: Probability, records: Size, limits: [F64]) -> NonNegative
 
   // A rate that's well clear of both limits is the least likely to be upset by rounding.
   low = finite[to_hide - 1]
-  rate = if finite.get(to_hide) is some(high) { low + (high - low) / 2.0 } else { 2.0 * low }
+  high = finite.get(to_hide)
+  rate = if high is some(next) { low + (next - low) / 2.0 } else { min(2.0 * low, F64.max_value()) }
   NonNegative.of(rate) else fail :too_large("the dropout rate")
 }
 

@@ -2,6 +2,8 @@ import ../common/statistics { is_share_near }
 import ../truth/cause { Cause }
 import ../truth/cohort { Model }
 import ../truth/hazard { Hazard, Point }
+import ../truth/traits { Trait }
+import ./any_plan { versions }
 import ./plan { Dropout, Plan }
 import ./schedule { Inspections }
 import ./study { Study }
@@ -150,7 +152,9 @@ test "a curve too steep to tune is refused" {
   expect Study.tuned(lamps.draw(10, seed: 7), plan, 0.5) fails :dropout_too_abrupt
 }
 
-test "any plan is tuned or refused, with no panic" (plan: Plan, share: Probability, seed: Int) {
-  study = Study.tuned(lamps.draw(10, seed), plan, share) catch _ { return }
+test "any plan is tuned or refused, with no panic" (drawn: Plan, share: Probability, seed: Int) {
+  model = Model { ..lamps, traits: [Trait { name: "dim", source: :switches_on(:constant(1.0)) }] }
+  plan = each(versions(drawn, ["dim"]))
+  study = Study.tuned(model.draw(10, seed), plan, share) catch _ { return }
   expect F64(study.unfinished()).is_near(share * F64(study.records.size), 0.5)
 }

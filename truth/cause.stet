@@ -9,8 +9,8 @@ import ./traits { History }
 // A subject's risk is the hazard, which is for traits of 0, times each effect that's in force.
 pub data Cause { name: Text, hazard: Hazard, effects: List<Effect> = [] }
 
-// Multiplies the risk by `ratio` for each unit of the named trait, between two ages. For an effect
-// that changes with age, list one for each stretch.
+// Multiplies the risk by `ratio` for each unit of the named trait, between two ages, or for dropout
+// between two times since entry. For an effect that changes, list one for each stretch.
 pub data Effect { trait: Text, ratio: Positive, from: NonNegative = 0.0, until: F64 = forever }
 
 // A cause whose effects have been checked, and matched with their traits.
@@ -46,6 +46,29 @@ pub fn Risk.strike_age(self, traits: [History], tolerance: F64) -> F64 fails Pro
   }
 
   forever
+}
+
+// Returns the stretches from one age to another, for a risk whose clock starts at the first. There
+// are none if it has no effects.
+pub fn Risk.stretches(self, traits: [History], start: F64, end: F64) -> List<Stretch>
+    fails Problem {
+  if @terms.is_empty() { return [] }
+
+  // Each clock keeps its own place, since going from one to the other and back could round across
+  // a change. `age` is that of the last change in a trait.
+  var stretches = List<Stretch>(), from = 0.0, age = start
+  while age < end and start + from < end {
+    change = @next_change(traits, age)
+    until = min(@next_bound(from), change - start)
+    if from < until {
+      stretches.push(Stretch { from, until, scale: @scale_at(traits, age, time: from) })
+    }
+
+    if until == change - start { age = change }
+    from = until
+  }
+
+  stretches
 }
 
 // Traits go by age, and effects by the time on the hazard's clock. For a cause, those are the same.

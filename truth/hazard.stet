@@ -155,7 +155,7 @@ fn normal_risk(z: F64) -> F64 {
 }
 
 // Zero times infinity is zero here, and not NaN, as a rate of zero adds no risk in any time.
-fn product(a: F64, b: F64) -> F64 {
+internal fn product(a: F64, b: F64) -> F64 {
   if a == 0.0 or b == 0.0 { 0.0 } else { a * b }
 }
 

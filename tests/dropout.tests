@@ -1,0 +1,259 @@
+// Dropout that depends on traits.
+
+import lifetimes {
+  Cause, Change, Cohort, Dropout, Effect, Finite, Hazard, History, Inspections, Model, Plan, Point,
+  Study, Trait,
+}
+import ../common/statistics { fits }
+
+const never_fails = Cause { name: "nothing", hazard: :constant(0.0) }
+
+// These subjects never fail, and all have the same history of the trait "dose".
+fn dosed(history: History, count: Size = 1) -> Cohort {
+  dose = Trait { name: "dose", source: :given(List.filled(count, history)) }
+  Model { causes: [never_fails], traits: [dose] }.draw(count, seed: 1)
+}
+
+fn step(time: F64, before: F64, after: F64) -> Hazard {
+  :steps([Point { age: 0.0, rate: before }, Point { age: time, rate: after }])
+}
+
+fn becomes(value: Finite, age: F64) -> History {
+  History { initial: 0.0, changes: [Change { age, value }] }
+}
+
+fn with_effects(plan: Plan, take effects: List<Effect>) -> Plan {
+  Plan { ..plan, dropout: Dropout { ..plan.dropout, effects } }
+}
+
+const arms = Model { causes: [never_fails], traits: [Trait { name: "arm", source: :chance(0.5) }] }
+
+const by_arm = Plan {
+  end: :after(2.0),
+  dropout: Dropout { rate: 0.1, effects: [Effect { trait: "arm", ratio: 3.0 }] },
+}
+
+test "each arm drops out at its own rate, and keeps its random numbers" {
+  cohort = arms.draw(100_000, seed: 1)
+  records = Study(cohort, by_arm).records
+  for (arm, share) in [(0.0, 0.818731), (1.0, 0.548812)] {
+    own = records.filter(record => record.traits[0].initial == arm)
+    outlasted = own.count(record => record.outcome is :outlasted(_))
+    expect (F64(outlasted) / F64(own.size)).is_near(share, 0.01)
+  }
+
+  for id, plain in Study(cohort, with_effects(by_arm, [])).records {
+    if plain.traits[0].initial == 0.0 {
+      expect plain.outcome.name == records[id].outcome.name
+      expect plain.outcome.lower().is_near(records[id].outcome.lower(), 1e-14)
+    } else {
+      expect plain.outcome.lower() >= records[id].outcome.lower()
+    }
+  }
+}
+
+const varying = History {
+  initial: 1.0,
+  changes: [Change { age: 6.0, value: 0.0 }, Change { age: 7.5, value: 2.0 }],
+}
+
+const two_clocks = Plan {
+  entry: :at(5.0),
+  end: :after(4.0),
+  dropout: Dropout {
+    rate: 0.1,
+    curve: step(2.0, before: 1.0, after: 2.0),
+    effects: [Effect { trait: "dose", ratio: 2.0, from: 0.5, until: 3.0 }],
+  },
+}
+
+test "an effect goes by the time since entry, and its trait by age" {
+  // The risk at each age, worked out by hand.
+  risk = Hazard.steps(
+    [
+      (0.0, 0.0),
+      (5.0, 0.1),
+      (5.5, 0.2),
+      (6.0, 0.1),
+      (7.0, 0.2),
+      (7.5, 0.8),
+      (8.0, 0.2),
+      (9.0, 0.0),
+    ].map(((age, rate)) => Point { age, rate })
+  )
+
+  ages = Study(dosed(varying, 20_000), two_clocks).records
+    .map(record => if record.outcome is :dropped_out(age) { age } else { F64.infinity() })
+
+  expect fits(ages, age => 1.0 - (-risk.accumulated(age)).exp())
+}
+
+const patients = Model {
+  causes: [
+    Cause {
+      name: "death",
+      hazard: :constant(0.2),
+      effects: [Effect { trait: "sick", ratio: 3.0 }],
+    },
+  ],
+  traits: [
+    Trait { name: "size", source: :uniform(0.0, 2.0) },
+    Trait { name: "sick", source: :switches_on(:constant(0.4)) },
+  ],
+}
+
+const staggered = Plan {
+  entry: :uniform(0.0, 2.0),
+  end: :after(3.0),
+  dropout: Dropout {
+    rate: 0.1,
+    effects: [
+      Effect { trait: "sick", ratio: 5.0, from: 0.3 },
+      Effect { trait: "size", ratio: 0.6, until: 2.0 },
+      Effect { trait: "sick", ratio: 0.5, from: 1.0, until: 2.5 },
+    ],
+  },
+}
+
+fn each_curve() -> Hazard {
+  each(
+    Hazard.constant(1.0),
+    :weibull(shape: 0.7, scale: 2.0),
+    :gompertz(rate: 2.0, growth: -0.8),
+    :log_logistic(shape: 2.0, median: 1.0),
+    :log_normal(median: 1.0, sigma: 0.5),
+    step(1.0, before: 0.0, after: 2.0),
+    :lines([Point { age: 0.0, rate: 2.0 }, Point { age: 2.0, rate: 0.5 }]),
+    :sum([:constant(0.5), :weibull(shape: 3.0, scale: 2.0)]),
+  )
+}
+
+fn on_curve(plan: Plan, take curve: Hazard) -> Plan {
+  Plan { ..plan, dropout: Dropout { ..plan.dropout, curve } }
+}
+
+test "raising a subject's risk never makes it leave later, and a ratio of 1 changes nothing" {
+  cohort = patients.draw(200, seed: 2)
+  plan = on_curve(with_effects(staggered, each(staggered.dropout.effects, [])), each_curve())
+  ratio = each(1.0, 4.0)
+  more = Effect { trait: "size", ratio, from: 0.7, until: 1.9 }
+  raised = Study(cohort, with_effects(plan, plan.dropout.effects + [more])).records
+  for at, record in Study(cohort, plan).records {
+    expect raised[at].outcome.lower() <= record.outcome.lower() + 1e-12
+    if ratio == 1.0 {
+      expect raised[at].outcome.lower().is_near(record.outcome.lower(), 1e-12)
+    }
+  }
+}
+
+test "a huge effect that starts as the curve stops sends nobody away, whatever the entry age" {
+  dropout = Dropout {
+    rate: 1e-30,
+    curve: step(0.3, before: 1.0, after: 0.0),
+    effects: [Effect { trait: "dose", ratio: 1e300, from: 0.3 }],
+  }
+
+  plan = Plan { entry: :uniform(0.0, 9.0), end: :after(1.0), dropout }
+  expect Study(dosed(History { initial: 1.0 }, 200), plan).records
+    .all(record => record.outcome is :outlasted(_))
+}
+
+test "a subject that's sent away by a change in a trait leaves no earlier than the change" {
+  dropout = Dropout { rate: 1e-30, effects: [Effect { trait: "dose", ratio: 1e300 }] }
+  plan = Plan { entry: :uniform(0.0, 0.7), end: :after(1.0), dropout }
+  expect Study(dosed(becomes(1.0, age: 0.7), 200), plan).records
+    .all(record => 0.7 <= record.outcome.lower() < 0.7 + 1e-15)
+}
+
+// Expects tuning to reach each count that any rate can, and to refuse the rest with that range.
+fn expect_tunable(cohort: Cohort, plan: Plan) {
+  full = Study(cohort, Plan { ..plan, dropout: Dropout {} })
+  size = F64(full.records.size)
+  fewest = full.unfinished()
+  highest = Dropout { ..plan.dropout, rate: F64.max_value() }
+  most = Study(cohort, Plan { ..plan, dropout: highest }).unfinished()
+  expect most > fewest
+
+  for count in 0..=full.records.size {
+    study = Study.tuned(cohort, plan, F64(count) / size) catch problem {
+      expect not (fewest <= count <= most)
+      expect problem == :share_out_of_reach(F64(fewest) / size, F64(most) / size)
+      continue
+    }
+
+    expect study.unfinished() == count and study == Study(cohort, study.plan)
+    expect study.plan
+      == Plan { ..plan, dropout: Dropout { ..plan.dropout, rate: study.plan.dropout.rate } }
+  }
+}
+
+test "tuning with effects reaches what any rate can, and refuses the rest with that range" {
+  inspections: Inspections? = each(none, Inspections { period: 0.5, missed: 0.2 })
+  expect_tunable(
+    patients.draw(50, seed: 3),
+    on_curve(Plan { ..staggered, inspections }, each_curve()),
+  )
+}
+
+test "tuning allows for the largest and smallest effects" {
+  // The risk at a rate of 1 overflows, or else the rate that's needed nearly does.
+  (value, curve) = each((704.9, 1e4), (-704.9, 0.01))
+  model = Model { ..arms, causes: [Cause { name: "death", hazard: :constant(1.0) }] }
+  effect = Effect { trait: "arm", ratio: value.exp() }
+  dropout = Dropout { curve: :constant(curve), effects: [effect] }
+  expect_tunable(model.draw(50, seed: each(0..4)), Plan { end: :after(3.0), dropout })
+}
+
+test "effects may scale dropout by up to exp(705), either way, whatever the rate" {
+  sign = each(1.0, -1.0)
+  effect = Effect { trait: "dose", ratio: 1.0.exp() }
+  plan = Plan { end: :after(2.0), dropout: Dropout { rate: each(0.0, 1e300), effects: [effect] } }
+  expect Study(dosed(becomes(sign * 704.9, age: 1.0)), plan) succeeds
+  expect Study(dosed(becomes(sign * 705.1, age: 1.0)), plan) fails :too_large(
+    "the effect of the traits on dropout"
+  )
+}
+
+test "an effect isn't too large before entry, from the study's end on, or while it's not in force" {
+  huge = Effect { trait: "dose", ratio: 1e300 }
+  plan = Plan { entry: :uniform(1.0, 2.0), end: :at_age(7.3) }
+  outside = History {
+    initial: 9.0,
+    changes: [Change { age: 1.0, value: 0.0 }, Change { age: 7.3, value: 9.0 }],
+  }
+
+  expect Study(dosed(outside, 100), with_effects(plan, [huge])) succeeds
+  expect Study(dosed(outside), with_effects(Plan { ..plan, entry: :at(1.0) }, [huge])) succeeds
+
+  effects: List<Effect> = each(
+    [Effect { ..huge, from: 3.2 }],
+    [Effect { ..huge, from: 1.0, until: 1.0 }],
+    [huge, Effect { ..huge, ratio: 1e-300 }],
+  )
+
+  cohort = dosed(History { initial: 9.0 }, 100)
+  expect Study(cohort, with_effects(Plan { ..plan, end: :after(3.2) }, effects)) succeeds
+}
+
+test "only the effects on a subject that enters can be too large" {
+  model = Model {
+    causes: [Cause { name: "death", hazard: step(1.0, before: 0.0, after: 1e9) }],
+    traits: [Trait { name: "dose", source: :given([becomes(9.0, age: 3.0)]) }],
+  }
+
+  cohort = model.draw(1, seed: 4)
+  plan = with_effects(Plan { end: :after(5.0) }, [Effect { trait: "dose", ratio: 1e300 }])
+  expect Study(cohort, plan) fails :too_large(_)
+  expect Study(cohort, Plan { ..plan, entry: :at(2.0) }).left_out == 1
+}
+
+test "an effect that makes no sense is refused, even with no subjects and no dropout" {
+  cohort = arms.draw(0, seed: 5)
+  plan = Plan { end: :after(1.0) }
+  misspelled = Effect { trait: "ram", ratio: 2.0 }
+  backward = Effect { trait: "arm", ratio: 2.0, from: 3.0, until: each(2.0, F64.nan()) }
+  expect Study(cohort, with_effects(plan, [misspelled])) fails :unknown_trait("ram")
+  expect Study(cohort, with_effects(plan, [backward])) fails :empty_range(
+    "the effect of arm on dropout"
+  )
+}
