@@ -57,6 +57,21 @@ pub fn observed_changes_csv(seen: Study) -> Text {
   out.take_text()
 }
 
+// Returns a row for each record: id, and its true chance of staying to the last age in its outcome.
+pub fn staying_csv(seen: Study) -> Text {
+  var out = csv.Writer.for_programs(',', line_ending: :lf)
+  out.write_row(["id", "staying"])
+  for record in seen.records {
+    chance = seen.chance_of_staying(record.id, record.outcome.last_age()) catch _ {
+      panic("the subject has a record")
+    }
+
+    out.write_row(["{record.id}", number_cell(chance)])
+  }
+
+  out.take_text()
+}
+
 // An empty cell means that no cause is known.
 fn check_named(cause_names: [Text]) fails Problem {
   if cause_names.any(name => name.is_empty()) { fail :unnamed_cause }

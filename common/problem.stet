@@ -12,6 +12,7 @@ pub type Problem =
   | nobody_entered
   | share_out_of_reach(lowest: F64, highest: F64)
   | dropout_too_abrupt
+  | no_record(id: Int)
   | column_taken(name: Text)
   | unnamed_cause
   | too_large(what: Text)
@@ -31,6 +32,7 @@ Problem is Shown {
       :share_out_of_reach(lowest, highest) =>
         "dropout can only give a share of unfinished cases from {lowest} to {highest}"
       :dropout_too_abrupt => "the dropout curve is so steep that no rate gives that share"
+      :no_record(id) => "the study has no record of subject {id}"
       :column_taken(name) => "the trait {name} has the name of another column in the table"
       :unnamed_cause =>
         "a cause has no name, so the table would show its failures as having no cause"

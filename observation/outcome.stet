@@ -31,6 +31,11 @@ pub fn Outcome.upper(self) -> F64 {
   }
 }
 
+// The study knows nothing of the subject after this age.
+pub fn Outcome.last_age(self) -> F64 {
+  if @is_unfinished() { @lower() } else { @upper() }
+}
+
 // This is none for an unfinished case.
 pub fn Outcome.cause(self) -> Size? {
   match self {
@@ -161,6 +166,7 @@ pub proof fn methods_are_truthful(outcome: Outcome, failure: Failure) {
 pub proof fn methods_lose_nothing(outcome: Outcome) {
   claim identical(outcome.lower(), first_age_in(outcome))
   claim identical(outcome.upper(), if is_failure(outcome) { last_age_in(outcome) } else { forever })
+  claim identical(outcome.last_age(), last_age_in(outcome))
   claim (outcome.cause() is not none) == is_failure(outcome)
   claim outcome.is_unfinished() == not is_failure(outcome)
 }

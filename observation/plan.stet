@@ -1,6 +1,6 @@
 // An observation plan, and the stretch of each subject's life that it watches.
 
-import ../common/numbers { NonNegative, Positive, forever }
+import ../common/numbers { NonNegative, Positive, Probability, forever }
 import ../common/problem { Problem }
 import ../common/search { first_age }
 import ../common/seeds { Seed }
@@ -117,6 +117,18 @@ internal fn Plan.rate_limit(
   0.0
 }
 
+// Returns the chance that a subject with this entry age hasn't dropped out before this age.
+internal fn Plan.chance_of_staying(
+  self,
+  entry: F64,
+  stretches: [Stretch],
+  age: F64,
+) -> Probability {
+  last_age = min(age, @end_age(entry))
+  if last_age <= entry or @dropout.rate == 0.0 { return 1.0 }
+  (-@dropout.risk_by(stretches, time_before(last_age, entry), @dropout.rate)).exp()
+}
+
 // Entry ages are in order, the study ends at a finite age that's no earlier than any of them, and
 // inspections can't overtake each other.
 pub spec fn makes_sense(plan: Plan) -> Bool {
@@ -163,7 +175,10 @@ fn Dropout.stay(self, stretches: [Stretch], tolerance: F64) -> F64 {
 
   var left = tolerance
   for stretch in stretches {
-    if stretch.times(@rate).strike(@curve, edit left) is some(time) { return time }
+    // Nothing happens in a stretch that `risk_by` counts as having no risk.
+    scaled = stretch.times(@rate)
+    if scaled.risk_by(@curve, scaled.until) == 0.0 { continue }
+    if scaled.strike(@curve, edit left) is some(time) { return time }
   }
 
   forever

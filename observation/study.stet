@@ -23,6 +23,8 @@ pub type Study {
   // How the true traits scale each record's risk of dropout. It's private, since it's truth.
   stretches: List<List<Stretch>>,
 }
+  claim @stretches.size == @records.size
+  claim every at in 1..@records.size { @records[at - 1].id < @records[at].id }
 
 pub Study is Equal
 
@@ -111,8 +113,7 @@ pub fn Study.new(cohort: Cohort, plan: Plan) -> Study fails Problem {
       none => watch(subject.failure, window)
     }
 
-    last_age = if outcome.is_unfinished() { outcome.lower() } else { outcome.upper() }
-    traits = subject.traits.map(history => history.up_to(last_age))
+    traits = subject.traits.map(history => history.up_to(outcome.last_age()))
     records.push(Record { id, entry, outcome, traits })
     stretches.push(own_stretches)
   }
@@ -172,6 +173,24 @@ pub fn Study.unfinished(self) -> Size {
   claim result == @records.count(record => not is_failure(record.outcome))
 
   @records.count(record => record.outcome.is_unfinished())
+}
+
+// Returns the true chance that this subject hasn't dropped out before this age, given its entry age
+// and true traits, whatever its lifetime. It's 1 up to entry, and stays level after the study's
+// end.
+pub fn Study.chance_of_staying(self, id: Int, age: F64) -> Probability fails Problem {
+  require not age.is_nan()
+
+  claim if @records.any(record => record.id == id) { succeeds } else { fails :no_record(_) }
+  claim if succeeds {
+    every record in @records {
+      if record.id == id and age <= record.entry { result == 1.0 }
+    }
+  }
+
+  at = @records.partition_point(record => record.id < id)
+  if at == @records.size or @records[at].id != id { fail :no_record(id) }
+  @plan.chance_of_staying(@records[at].entry, @stretches[at], age)
 }
 
 spec fn window_of(cohort: Cohort, plan: Plan, id: Size) -> Window {

@@ -152,6 +152,8 @@ test "any plan tells the truth or is refused, and leaves the cohort alone" (
   for record in study.records {
     lifetime = cohort.subjects[record.id].lifetime()
     expect record.entry <= record.outcome.lower() <= lifetime <= record.outcome.upper()
+    expect study.chance_of_staying(record.id, F64.infinity())
+      <= study.chance_of_staying(record.id, record.outcome.last_age())
   }
 }
 

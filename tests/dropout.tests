@@ -1,10 +1,10 @@
-// Dropout that depends on traits.
+// Dropout that depends on traits, and the true chance of staying.
 
 import lifetimes {
   Cause, Change, Cohort, Dropout, Effect, Finite, Hazard, History, Inspections, Model, Plan, Point,
   Study, Trait,
 }
-import ../common/statistics { fits }
+import ../common/statistics { fits, is_share_near }
 
 const never_fails = Cause { name: "nothing", hazard: :constant(0.0) }
 
@@ -35,11 +35,13 @@ const by_arm = Plan {
 
 test "each arm drops out at its own rate, and keeps its random numbers" {
   cohort = arms.draw(100_000, seed: 1)
-  records = Study(cohort, by_arm).records
+  study = Study(cohort, by_arm)
+  records = study.records
   for (arm, share) in [(0.0, 0.818731), (1.0, 0.548812)] {
     own = records.filter(record => record.traits[0].initial == arm)
     outlasted = own.count(record => record.outcome is :outlasted(_))
     expect (F64(outlasted) / F64(own.size)).is_near(share, 0.01)
+    expect study.chance_of_staying(own[0].id, 2.0).is_near(share, 1e-6)
   }
 
   for id, plain in Study(cohort, with_effects(by_arm, [])).records {
@@ -86,6 +88,23 @@ test "an effect goes by the time since entry, and its trait by age" {
     .map(record => if record.outcome is :dropped_out(age) { age } else { F64.infinity() })
 
   expect fits(ages, age => 1.0 - (-risk.accumulated(age)).exp())
+}
+
+test "the chance of staying goes by both clocks, from entry to the study's end" {
+  (age, risk) = each(
+    (-1.0, 0.0),
+    (4.0, 0.0),
+    (5.0, 0.0),
+    (6.0, 0.15),
+    (7.0, 0.25),
+    (8.0, 0.75),
+    (9.0, 0.95),
+    (20.0, 0.95),
+    (F64.infinity(), 0.95),
+  )
+
+  chance = Study(dosed(varying), two_clocks).chance_of_staying(0, age)
+  expect chance.is_near((-risk).exp(), 1e-14) and (chance == 1.0) == (risk == 0.0)
 }
 
 const patients = Model {
@@ -142,6 +161,110 @@ test "raising a subject's risk never makes it leave later, and a ratio of 1 chan
     expect raised[at].outcome.lower() <= record.outcome.lower() + 1e-12
     if ratio == 1.0 {
       expect raised[at].outcome.lower().is_near(record.outcome.lower(), 1e-12)
+    }
+  }
+}
+
+// Adds up the risk of dropout in small steps, from the ticket's words.
+fn plain_chance(cohort: Cohort, dropout: Dropout, id: Size, entry: F64, time: F64) -> F64 {
+  var risk = 0.0
+  for tick in 0..1000 {
+    (from, until) = (time * F64(tick) / 1000.0, time * F64(tick + 1) / 1000.0)
+    middle = (from + until) / 2.0
+    var part = dropout.rate * (dropout.curve.accumulated(until) - dropout.curve.accumulated(from))
+    for effect in dropout.effects {
+      if not (effect.from <= middle < effect.until) { continue }
+      trait = cohort.trait_names.find(effect.trait) else panic("the trait is the cohort's")
+      part *= effect.ratio.pow(cohort.subjects[id].traits[trait].value_at(entry + middle))
+    }
+
+    risk += part
+  }
+
+  (-risk).exp()
+}
+
+test "the chance of staying is that of the risk added up in small steps, whatever the lifetime" {
+  cohort = patients.draw(12, seed: 6)
+  plan = on_curve(with_effects(staggered, each(staggered.dropout.effects, [])), each_curve())
+  study = Study(cohort, plan)
+  expect study.left_out > 0
+  for record in study.records {
+    for time in [0.2, 1.1, 3.0] {
+      expect study.chance_of_staying(record.id, record.entry + time)
+        .is_near(plain_chance(cohort, plan.dropout, record.id, record.entry, time), 1e-3)
+    }
+  }
+}
+
+// With a risk of 1, the time that a subject stays is the risk that it can bear under any plan.
+test "each subject drops out just where its chance of staying falls to its own random number" {
+  cohort = Model { ..patients, causes: [never_fails] }.draw(300, seed: 7)
+  unit = Study(cohort, Plan { end: :after(99.0), dropout: Dropout { rate: 1.0 } })
+  study = Study(cohort, on_curve(staggered, each_curve()))
+  for id, record in study.records {
+    chance = study.chance_of_staying(id, record.outcome.last_age())
+    drawn = (-unit.records[id].outcome.lower()).exp()
+    expect if record.outcome is :outlasted(_) {
+      chance >= drawn
+    } else {
+      chance.is_near(drawn, 1e-12)
+    }
+  }
+}
+
+test "a subject that leaves just after an age is sure to stay to that age, whatever its entry" {
+  effects: List<Effect> = each([], [Effect { trait: "dose", ratio: 2.0 }])
+  dropout = Dropout { rate: 1.0, curve: step(0.3, before: 0.0, after: 1e300), effects }
+  inspections = Inspections { period: 0.3 }
+  plan = Plan { entry: :uniform(0.0, 9.0), end: :after(1.0), dropout, inspections }
+  study = Study(dosed(varying, 200), plan)
+  for id, record in study.records {
+    expect record.outcome == :dropped_out(record.entry + 0.3)
+    expect study.chance_of_staying(id, record.entry + 0.3) == 1.0
+    expect study.chance_of_staying(id, record.entry + 0.31) == 0.0
+  }
+}
+
+test "a rate may make up for the largest and smallest effects" {
+  // The risk by the end is 1, though it can't be worked out in just any order.
+  (rate, ratio, time) = each((1e-310, 1e306, 1e4), (1e302, 1e-306, 1e4))
+  dropout = Dropout { rate, effects: [Effect { trait: "dose", ratio }] }
+  study = Study(dosed(History { initial: 1.0 }, 2000), Plan { end: :after(time), dropout })
+  expect study.chance_of_staying(0, time).is_near((-1.0).exp(), 1e-9)
+  expect is_share_near(study.records.count(r => r.outcome is :outlasted(_)), 2000, (-1.0).exp())
+}
+
+test "no risk is under zero, even where a curve's area rounds downward under a huge effect" {
+  curve = each(Hazard.log_normal(median: 1.0, sigma: 3.0), :log_logistic(shape: 0.3, median: 1.0))
+  cohort = dosed(History { initial: 1.0 })
+  for tick in 1..1000 {
+    from = F64(tick) / 7.0
+    var until = from
+    for _ in 0..9 {
+      until = until.nextafter(999.0)
+      effects: List<Effect> = [
+        Effect { trait: "dose", ratio: 1e-300, until: from },
+        Effect { trait: "dose", ratio: 1e100, from, until },
+      ]
+
+      dropout = Dropout { rate: 1e9, curve, effects }
+      study = Study(cohort, Plan { end: :after(999.0), dropout })
+      expect study.chance_of_staying(0, until) <= 1.0
+      expect study.chance_of_staying(0, 999.0) == 0.0
+      expect study.records[0].outcome is :dropped_out(_)
+    }
+  }
+}
+
+test "only a subject with a record has a chance of staying" {
+  study = Study(patients.draw(30, seed: 8), staggered)
+  expect study.left_out > 0
+  for id in -1..=30 {
+    if study.records.any(record => record.id == id) {
+      expect study.chance_of_staying(id, 0.0) == 1.0
+    } else {
+      expect study.chance_of_staying(id, 0.0) fails :no_record(id)
     }
   }
 }

@@ -73,6 +73,19 @@ test "the observed tables keep the ids when a subject is left out" {
     """
 }
 
+test "the staying table has each record's chance at the last age in its outcome" {
+  dropout = Dropout { rate: 1e-6, effects: [Effect { trait: "oiled", ratio: 3.0 }] }
+  inspections = Inspections { period: 2.0 }
+  plan = Plan { entry: :at(2.0), end: :at_age(8.0), dropout, inspections }
+  study = Study(scripted.draw(4, seed: 0), plan)
+  rows = csv.rows(lifetimes.staying_csv(study), ',')
+  expect rows[0] == ["id", "staying"] and rows.size == 4
+  for (id, age, risk) in [(1, 4.0, 6e-6), (2, 8.0, 6e-6), (3, 6.0, 12e-6)] {
+    expect rows[id][0] == "{id}" and number(rows[id][1]) == study.chance_of_staying(id, age)
+    expect number(rows[id][1]).is_near((-risk).exp(), 1e-15)
+  }
+}
+
 const pumps = Model {
   causes: [
     Cause { name: "wear", hazard: :weibull(shape: 2.0, scale: 6.0) },
