@@ -9,6 +9,8 @@ pub type Problem =
   | too_few_histories(of: Text, given: Int)
   | ends_before_entry
   | too_much_jitter
+  | unknown_listed_trait(name: Text)
+  | listed_twice(name: Text)
   | nobody_entered
   | share_out_of_reach(lowest: F64, highest: F64)
   | dropout_too_abrupt
@@ -28,6 +30,9 @@ Problem is Shown {
         "{of} is given for only {given.with_noun("subject", "subjects")}"
       :ends_before_entry => "the study ends before the latest age of entry"
       :too_much_jitter => "the inspections' jitter is more than half their period"
+      :unknown_listed_trait(name) =>
+        "the plan hides or measures {name}, which isn't one of the cohort's traits"
+      :listed_twice(name) => "{name} is listed twice among the hidden and the measured traits"
       :nobody_entered => "no subject entered the study, so it has no share of unfinished cases"
       :share_out_of_reach(lowest, highest) =>
         "dropout can only give a share of unfinished cases from {lowest} to {highest}"

@@ -12,9 +12,10 @@ pub fn versions(plan: Plan, names: [Text]) -> [Plan; 3] {
     until: if effect.from <= effect.until { effect.until } else { F64.infinity() },
   })
 
+  hidden = names.filter(name => plan.hidden.any(other => other.size % 3 == name.size % 3))
   [
     plan,
-    Plan { ..plan, dropout: Dropout { ..plan.dropout, effects: [] } },
-    Plan { ..plan, dropout: Dropout { ..plan.dropout, effects } },
+    Plan { ..plan, dropout: Dropout { ..plan.dropout, effects: [] }, hidden: [] },
+    Plan { ..plan, dropout: Dropout { ..plan.dropout, effects }, hidden },
   ]
 }

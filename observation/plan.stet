@@ -15,6 +15,8 @@ pub data Plan {
   dropout: Dropout = Dropout {},
   // With none, subjects are watched all the time, and failures are seen exactly.
   inspections: Inspections? = none,
+  // These traits still act on causes and dropout, but the study has nothing of them.
+  hidden: List<Text> = [],
   // Change this to mask the same cohort with other random numbers.
   replicate: Int = 0,
 }

@@ -10,11 +10,13 @@ import ./outcome {
   watch,
 }
 import ./plan { Dropout, Plan, Window, has_sound_effects, makes_sense }
+import ./sight { check_lists, has_sound_lists, shown_positions, unhidden }
 import ./tuning { nearest_count, rate_for }
 
 pub type Study {
   pub readonly plan: Plan,
   pub readonly cause_names: List<Text>,
+  // The cohort's, apart from those that the plan hides.
   pub readonly trait_names: List<Text>,
   // One for each subject that entered, in order of id.
   pub readonly records: List<Record>,
@@ -28,7 +30,8 @@ pub type Study {
 
 pub Study is Equal
 
-// The traits' histories stop at the last age in the outcome.
+// The traits are in the order of the study's names. Their histories stop at the last age in the
+// outcome.
 pub data Record { id: Size, entry: F64, outcome: Outcome, traits: List<History> }
 
 // Follows the cohort by this plan. The cohort is only read, so it can be observed again by another.
@@ -36,12 +39,12 @@ pub fn Study.new(cohort: Cohort, plan: Plan) -> Study fails Problem {
   claim if succeeds {
     identical(result.plan, plan)
       and result.cause_names == cohort.cause_names
-      and result.trait_names == cohort.trait_names
+      and result.trait_names == unhidden(plan, cohort.trait_names).map(at => cohort.trait_names[at])
   }
 
   // A plan that makes sense is accepted, unless its inspections are refused as too many, or its
   // effects as too large. The limits on those are only tested.
-  claim if not (makes_sense(plan) and has_sound_effects(plan, cohort.trait_names)) {
+  claim if not suits(plan, cohort.trait_names) {
     fails
   } else {
     succeeds
@@ -78,7 +81,11 @@ pub fn Study.new(cohort: Cohort, plan: Plan) -> Study fails Problem {
   claim if succeeds {
     every record in result.records {
       record.id < cohort.subjects.size
-        and has_traits_to_its_end(record, cohort.subjects[record.id].traits)
+        and has_traits_to_its_end(
+          record,
+          cohort.subjects[record.id].traits,
+          unhidden(plan, cohort.trait_names),
+        )
     }
   }
 
@@ -93,6 +100,8 @@ pub fn Study.new(cohort: Cohort, plan: Plan) -> Study fails Problem {
   }
 
   plan.validate()
+  check_lists(plan, cohort.trait_names)
+  shown = shown_positions(plan, cohort.trait_names)
   risk = plan.dropout.risk(cohort.trait_names)
   seeds = plan.seeds(cohort.seed)
 
@@ -113,7 +122,7 @@ pub fn Study.new(cohort: Cohort, plan: Plan) -> Study fails Problem {
       none => watch(subject.failure, window)
     }
 
-    traits = subject.traits.map(history => history.up_to(outcome.last_age()))
+    traits = shown.map(at => subject.traits[at].up_to(outcome.last_age()))
     records.push(Record { id, entry, outcome, traits })
     stretches.push(own_stretches)
   }
@@ -121,7 +130,7 @@ pub fn Study.new(cohort: Cohort, plan: Plan) -> Study fails Problem {
   Study {
     plan,
     cause_names: cohort.cause_names,
-    trait_names: cohort.trait_names,
+    trait_names: shown.map(at => cohort.trait_names[at]),
     records,
     left_out,
     stretches,
@@ -193,6 +202,10 @@ pub fn Study.chance_of_staying(self, id: Int, age: F64) -> Probability fails Pro
   @plan.chance_of_staying(@records[at].entry, @stretches[at], age)
 }
 
+spec fn suits(plan: Plan, trait_names: [Text]) -> Bool {
+  makes_sense(plan) and has_sound_effects(plan, trait_names) and has_sound_lists(plan, trait_names)
+}
+
 spec fn window_of(cohort: Cohort, plan: Plan, id: Size) -> Window {
   seeds = plan.seeds(cohort.seed)
   entry = plan.entry_age(seeds, id)
@@ -206,9 +219,9 @@ spec fn window_of(cohort: Cohort, plan: Plan, id: Size) -> Window {
   plan.window(seeds, id, stretches)
 }
 
-spec fn has_traits_to_its_end(record: Record, truth: [History]) -> Bool {
-  record.traits.size == truth.size and every i in 0..truth.size {
-    is_known_by(record.traits[i], truth[i], last_age_in(record.outcome))
+spec fn has_traits_to_its_end(record: Record, truth: [History], shown: [Int]) -> Bool {
+  record.traits.size == shown.size and every i, at in shown {
+    0 <= at < truth.size and is_known_by(record.traits[i], truth[at], last_age_in(record.outcome))
   }
 }
 

@@ -103,7 +103,8 @@ test "the chance of staying goes by both clocks, from entry to the study's end" 
     (F64.infinity(), 0.95),
   )
 
-  chance = Study(dosed(varying), two_clocks).chance_of_staying(0, age)
+  hidden: List<Text> = each([], ["dose"])
+  chance = Study(dosed(varying), Plan { ..two_clocks, hidden }).chance_of_staying(0, age)
   expect chance.is_near((-risk).exp(), 1e-14) and (chance == 1.0) == (risk == 0.0)
 }
 
