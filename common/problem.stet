@@ -11,6 +11,7 @@ pub type Problem =
   | too_much_jitter
   | unknown_listed_trait(name: Text)
   | listed_twice(name: Text)
+  | never_inspected(trait: Text)
   | nobody_entered
   | share_out_of_reach(lowest: F64, highest: F64)
   | dropout_too_abrupt
@@ -33,6 +34,7 @@ Problem is Shown {
       :unknown_listed_trait(name) =>
         "the plan hides or measures {name}, which isn't one of the cohort's traits"
       :listed_twice(name) => "{name} is listed twice among the hidden and the measured traits"
+      :never_inspected(trait) => "the plan measures {trait}, but has no inspections to read it at"
       :nobody_entered => "no subject entered the study, so it has no share of unfinished cases"
       :share_out_of_reach(lowest, highest) =>
         "dropout can only give a share of unfinished cases from {lowest} to {highest}"

@@ -13,9 +13,12 @@ pub fn versions(plan: Plan, names: [Text]) -> [Plan; 3] {
   })
 
   hidden = names.filter(name => plan.hidden.any(other => other.size % 3 == name.size % 3))
+  measured = names.filter(
+    name => plan.inspections is not none and plan.measured.size > 0 and not hidden.has(name)
+  )
   [
     plan,
-    Plan { ..plan, dropout: Dropout { ..plan.dropout, effects: [] }, hidden: [] },
-    Plan { ..plan, dropout: Dropout { ..plan.dropout, effects }, hidden },
+    Plan { ..plan, dropout: Dropout { ..plan.dropout, effects: [] }, hidden: [], measured: [] },
+    Plan { ..plan, dropout: Dropout { ..plan.dropout, effects }, hidden, measured },
   ]
 }

@@ -17,6 +17,8 @@ pub data Plan {
   inspections: Inspections? = none,
   // These traits still act on causes and dropout, but the study has nothing of them.
   hidden: List<Text> = [],
+  // These are only read at entry, and at the inspections that find the subject there and working.
+  measured: List<Text> = [],
   // Change this to mask the same cohort with other random numbers.
   replicate: Int = 0,
 }

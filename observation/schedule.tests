@@ -1,7 +1,10 @@
 import ../common/statistics { are_independent, fits, is_share_near, quarters }
-import ../truth/cohort { Failure }
+import ../truth/cause { Cause }
+import ../truth/cohort { Failure, Model }
+import ../truth/traits { Change, History, Trait }
 import ./outcome { Outcome, inspect }
-import ./plan { Window }
+import ./plan { Dropout, Plan, Window }
+import ./study { Study }
 
 // The ages of all the inspections that a subject who stayed to the end would have after entry.
 fn all_made(schedule: Schedule) -> List<F64> {
@@ -40,6 +43,49 @@ test "the search agrees with living through each inspection" {
           == plain_outcome(lifetime, window, ages)
       }
     }
+  }
+}
+
+// Reads the trait at each inspection that finds the subject there and working.
+fn plain_readings(truth: History, lifetime: F64, window: Window, ages: [F64]) -> History {
+  initial = truth.value_at(window.entry)
+  var changes = List<Change>(), last = initial
+  for age in ages {
+    if window.dropout < age or lifetime <= age { break }
+    value = truth.value_at(age)
+    if value != last { changes.push(Change { age, value }) }
+    last = value
+  }
+
+  History { initial, changes }
+}
+
+type Level = Int where 0 <= it <= 2
+
+// The trait may change each quarter, often at an inspection, and often back to what was last read.
+test "a measured trait agrees with reading it at each inspection" (levels: [Level; 20], seed: Int) {
+  changes = List.filled_by(20, i => Change { age: F64(i) / 4.0, value: F64(levels[i]) })
+  truth = History { initial: 9.0, changes }
+  model = Model {
+    causes: [Cause { name: "wear", hazard: :constant(0.2) }],
+    traits: [Trait { name: "level", source: :given(List.filled(8, truth)) }],
+  }
+
+  inspections = Inspections {
+    period: each(0.25, 0.75, 9.0),
+    jitter: each(0.0, 0.125),
+    missed: each(0.0, 0.6),
+  }
+
+  dropout = Dropout { rate: 0.2 }
+  plan = Plan { entry: :at(1.0), end: :after(3.25), dropout, inspections, measured: ["level"] }
+  cohort = model.draw(8, seed)
+  seeds = plan.seeds(seed)
+  for record in Study(cohort, plan).records {
+    window = plan.window(seeds, record.id, [])
+    ages = all_made(Schedule(inspections, 1.0, 4.25, seeds.inspections.child(record.id)))
+    lifetime = cohort.subjects[record.id].lifetime()
+    expect record.traits == [plain_readings(truth, lifetime, window, ages)]
   }
 }
 

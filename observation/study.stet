@@ -6,11 +6,12 @@ import ../truth/cohort { Cohort }
 import ../truth/stretch { Stretch }
 import ../truth/traits { History, is_known_by }
 import ./outcome {
-  Outcome, gives_true_reason, inspect, is_complete, is_exact, is_failure, is_truthful, last_age_in,
-  watch,
+  Outcome, first_age_in, gives_true_reason, inspect, is_complete, is_exact, is_failure, is_truthful,
+  last_age_in, watch,
 }
 import ./plan { Dropout, Plan, Window, has_sound_effects, makes_sense }
-import ./sight { check_lists, has_sound_lists, shown_positions, unhidden }
+import ./schedule { Schedule }
+import ./sight { check_lists, has_sound_lists, is_read_from, readings, shown_positions, unhidden }
 import ./tuning { nearest_count, rate_for }
 
 pub type Study {
@@ -30,8 +31,8 @@ pub type Study {
 
 pub Study is Equal
 
-// The traits are in the order of the study's names. Their histories stop at the last age in the
-// outcome.
+// The traits are in the order of the study's names. A measured one has just what was read, and any
+// other has its true history up to the last age in the outcome.
 pub data Record { id: Size, entry: F64, outcome: Outcome, traits: List<History> }
 
 // Follows the cohort by this plan. The cohort is only read, so it can be observed again by another.
@@ -81,10 +82,11 @@ pub fn Study.new(cohort: Cohort, plan: Plan) -> Study fails Problem {
   claim if succeeds {
     every record in result.records {
       record.id < cohort.subjects.size
-        and has_traits_to_its_end(
+        and has_traits_as_planned(
           record,
           cohort.subjects[record.id].traits,
-          unhidden(plan, cohort.trait_names),
+          plan,
+          cohort.trait_names,
         )
     }
   }
@@ -102,6 +104,7 @@ pub fn Study.new(cohort: Cohort, plan: Plan) -> Study fails Problem {
   plan.validate()
   check_lists(plan, cohort.trait_names)
   shown = shown_positions(plan, cohort.trait_names)
+  is_measured = cohort.trait_names.map(name => plan.measured.has(name))
   risk = plan.dropout.risk(cohort.trait_names)
   seeds = plan.seeds(cohort.seed)
 
@@ -122,7 +125,13 @@ pub fn Study.new(cohort: Cohort, plan: Plan) -> Study fails Problem {
       none => watch(subject.failure, window)
     }
 
-    traits = shown.map(at => subject.traits[at].up_to(outcome.last_age()))
+    traits = shown.map(at => {
+      if not is_measured[at] { return subject.traits[at].up_to(outcome.last_age()) }
+      inspections = plan.inspections else panic("a plan that measures has inspections")
+      schedule = Schedule(inspections, entry, window.end, seeds.inspections.child(id))
+      readings(subject.traits[at], schedule, entry, last_passed: outcome.lower())
+    })
+
     records.push(Record { id, entry, outcome, traits })
     stretches.push(own_stretches)
   }
@@ -219,9 +228,14 @@ spec fn window_of(cohort: Cohort, plan: Plan, id: Size) -> Window {
   plan.window(seeds, id, stretches)
 }
 
-spec fn has_traits_to_its_end(record: Record, truth: [History], shown: [Int]) -> Bool {
-  record.traits.size == shown.size and every i, at in shown {
-    0 <= at < truth.size and is_known_by(record.traits[i], truth[at], last_age_in(record.outcome))
+spec fn has_traits_as_planned(record: Record, truth: [History], plan: Plan, names: [Text]) -> Bool {
+  shown = unhidden(plan, names)
+  truth.size == names.size and record.traits.size == shown.size and every i, at in shown {
+    if plan.measured.has(names[at]) {
+      is_read_from(record.traits[i], truth[at], record.entry, first_age_in(record.outcome))
+    } else {
+      is_known_by(record.traits[i], truth[at], last_age_in(record.outcome))
+    }
   }
 }
 

@@ -1,0 +1,156 @@
+// Traits that a study only reads at inspections.
+
+import lifetimes {
+  Cause, Change, Cohort, Dropout, Effect, Hazard, History, Inspections, Model, Plan, Point, Problem,
+  Record, Study, Trait,
+}
+
+fn sudden(time: F64) -> Hazard {
+  :steps([Point { age: 0.0, rate: 0.0 }, Point { age: time, rate: 1e9 }])
+}
+
+fn history(initial: F64, changes: [(F64, F64)]) -> History {
+  History { initial, changes: changes.map(((age, value)) => Change { age, value }) }
+}
+
+const scores =
+  history(1.0, [(0.5, 2.0), (1.2, 3.0), (1.7, 2.0), (2.4, 5.0), (3.0, 6.0), (4.2, 7.0)])
+
+// It fails just after 4.5.
+fn one_subject() -> Cohort {
+  model = Model {
+    causes: [Cause { name: "wear", hazard: sudden(4.5) }],
+    traits: [Trait { name: "score", source: :given([scores]) }],
+  }
+
+  model.draw(1, seed: 1)
+}
+
+const yearly = Plan {
+  entry: :at(1.0),
+  end: :at_age(10.0),
+  inspections: Inspections { period: 1.0 },
+  measured: ["score"],
+}
+
+fn record_by(plan: Plan) -> Record { Study(one_subject(), plan).records[0] }
+
+test "a measured trait has its value at entry, and the readings that differ" {
+  study = Study(one_subject(), yearly)
+  expect study.records[0].outcome == :failed_between(4.0, 5.0, 0)
+  expect study.records[0].traits == [history(2.0, [(3.0, 6.0)])]
+  expect lifetimes.observed_csv(study).ends_with("score\n0,1,4,5,failed_between,wear,2\n")
+  expect lifetimes.observed_changes_csv(study) == "id,trait,age,value\n0,score,3,6\n"
+}
+
+test "a trait that isn't listed keeps its exact ages" {
+  expect lifetimes.observed_changes_csv(Study(one_subject(), Plan { ..yearly, measured: [] }))
+    == """
+      id,trait,age,value
+      0,score,1.2,3
+      0,score,1.7,2
+      0,score,2.4,5
+      0,score,3,6
+      0,score,4.2,7
+
+      """
+}
+
+test "the closing inspection reads a trait" {
+  record = record_by(Plan { ..yearly, end: :at_age(2.5) })
+  expect record.outcome == :outlasted(2.5) and record.traits == [history(2.0, [(2.5, 5.0)])]
+}
+
+test "nothing is read after a subject has left" {
+  record = record_by(Plan { ..yearly, dropout: Dropout { rate: 1.0, curve: sudden(1.5) } })
+  expect record.outcome == :dropped_out(2.0) and record.traits == [history(2.0, [])]
+}
+
+test "billions of inspections take no time, and read each change at once" {
+  changes =
+    record_by(Plan { ..yearly, inspections: Inspections { period: 1e-9 } }).traits[0].changes
+  expect changes.size == 5
+  for at, truth in scores.changes[1..] {
+    expect changes[at].value == truth.value and truth.age <= changes[at].age <= truth.age + 2e-9
+  }
+}
+
+test "measuring a trait changes nothing else, and dropout still goes by its true value" (
+  seed: Int,
+) {
+  effects: List<Effect> = [Effect { trait: "sick", ratio: 4.0 }]
+  model = Model {
+    causes: [Cause { name: "death", hazard: :constant(0.1), effects }],
+    traits: ["frail", "treated", "sick"].map(name => Trait {
+      name,
+      source: :switches_on(:constant(0.4)),
+    }),
+  }
+
+  plan = Plan {
+    entry: :uniform(0.0, 2.0),
+    end: :after(4.0),
+    dropout: Dropout { rate: 0.1, effects },
+    inspections: Inspections { period: 0.7, jitter: 0.2, missed: 0.3 },
+  }
+
+  cohort = model.draw(30, seed)
+  open = Study(cohort, plan)
+  study = Study(cohort, Plan { ..plan, hidden: ["frail"], measured: ["sick"] })
+  expect study.trait_names == ["treated", "sick"] and study.left_out == open.left_out
+  expect lifetimes.staying_csv(study) == lifetimes.staying_csv(open)
+  for at, record in study.records {
+    exact = open.records[at]
+    expect record == Record { ..exact, traits: [exact.traits[1], record.traits[1]] }
+
+    // The last reading is from the subject's own inspections, which its outcome comes from too.
+    last_seen = record.outcome.lower()
+    expect record.traits[1].value_at(F64.infinity()) == exact.traits[2].value_at(last_seen)
+    expect record.traits[1].changes.all(change => record.entry < change.age <= last_seen)
+  }
+}
+
+fn with_effect(take effect: Effect) -> Plan {
+  Plan { ..yearly, dropout: Dropout { effects: [effect] } }
+}
+
+const too_strong = with_effect(Effect { trait: "score", ratio: 1e50 })
+
+test "a plan that misuses a trait is refused, by tuning too" {
+  (plan, problem): (Plan, Problem) = each(
+    (with_effect(Effect { trait: "scar", ratio: 2.0 }), :unknown_trait("scar")),
+    (Plan { ..yearly, hidden: ["scar"] }, :unknown_listed_trait("scar")),
+    (Plan { ..yearly, measured: ["scar"] }, :unknown_listed_trait("scar")),
+    (
+      with_effect(Effect { trait: "score", ratio: 2.0, from: 3.0, until: 2.0 }),
+      :empty_range("the effect of score on dropout"),
+    ),
+    (Plan { ..yearly, hidden: ["score"] }, :listed_twice("score")),
+    (Plan { ..yearly, measured: ["score", "score"] }, :listed_twice("score")),
+    (Plan { ..yearly, inspections: none }, :never_inspected("score")),
+    (too_strong, :too_large("the effect of the traits on dropout")),
+  )
+
+  is_tuned = each(false, true)
+  _ = (if is_tuned {
+    Study.tuned(one_subject(), plan, 0.0)
+  } else {
+    Study(one_subject(), plan)
+  }) catch e {
+    expect e == problem
+    return
+  }
+
+  panic("the plan was accepted")
+}
+
+test "an effect that's only too large after the study's end is accepted" {
+  plan = Plan { ..too_strong, end: :at_age(4.0) }
+  expect Study(one_subject(), plan) succeeds
+  expect Study.tuned(one_subject(), plan, 1.0) succeeds
+}
+
+test "a subject that's left out has no chance of staying" {
+  study = Study(one_subject(), Plan { ..yearly, entry: :at(6.0) })
+  expect study.chance_of_staying(0, 7.0) fails :no_record(0)
+}
