@@ -71,8 +71,14 @@ internal fn Dropout.risk(self, trait_names: [Text]) -> Risk fails Problem {
 
 // The plan has to be valid. Here and below, the stretches say how the effects scale this subject's
 // risk of dropout.
-internal fn Plan.window(self, seeds: PlanSeeds, id: Size, stretches: [Stretch]) -> Window {
-  claim identical(result.entry, @entry_age(seeds, id))
+internal fn Plan.window(
+  self,
+  seeds: PlanSeeds,
+  id: Size,
+  entry: F64,
+  stretches: [Stretch],
+) -> Window {
+  claim identical(result.entry, entry)
   claim match @end {
     :after(time) => result.end == result.entry + time
     :at_age(age) => result.end == age
@@ -80,7 +86,6 @@ internal fn Plan.window(self, seeds: PlanSeeds, id: Size, stretches: [Stretch]) 
 
   claim if @dropout.rate == 0.0 { result.dropout == forever }
 
-  entry = @entry_age(seeds, id)
   stay = @dropout.stay(stretches, seeds.dropout.child(id).tolerance())
   Window { entry, end: @end_age(entry), dropout: entry + stay }
 }

@@ -82,7 +82,7 @@ test "a measured trait agrees with reading it at each inspection" (levels: [Leve
   cohort = model.draw(8, seed)
   seeds = plan.seeds(seed)
   for record in Study(cohort, plan).records {
-    window = plan.window(seeds, record.id, [])
+    window = plan.window(seeds, record.id, record.entry, [])
     ages = all_made(Schedule(inspections, 1.0, 4.25, seeds.inspections.child(record.id)))
     lifetime = cohort.subjects[record.id].lifetime()
     expect record.traits == [plain_readings(truth, lifetime, window, ages)]

@@ -23,10 +23,11 @@ pub type Study {
   pub readonly records: List<Record>,
   // How many subjects had failed by the age at which they would have entered.
   pub readonly left_out: Size,
-  // How the true traits scale each record's risk of dropout. It's private, since it's truth.
+  // How the true traits scale each record's risk of dropout. It's private, since it's truth. It's
+  // empty if dropout has no effects, so that such a study doesn't pay for it.
   stretches: List<List<Stretch>>,
 }
-  claim @stretches.size == @records.size
+  claim @stretches.size == if @plan.dropout.effects.is_empty() { 0 } else { @records.size }
   claim every at in 1..@records.size { @records[at - 1].id < @records[at].id }
 
 pub Study is Equal
@@ -118,22 +119,28 @@ pub fn Study.new(cohort: Cohort, plan: Plan) -> Study fails Problem {
     }
 
     own_stretches = risk.stretches(subject.traits, entry, plan.end_age(entry))
-    window = plan.window(seeds, id, own_stretches)
+    window = plan.window(seeds, id, entry, own_stretches)
     outcome = match plan.inspections {
       some(inspections) =>
         inspect(subject.failure, window, inspections, seeds.inspections.child(id))
       none => watch(subject.failure, window)
     }
 
-    traits = shown.map(at => {
-      if not is_measured[at] { return subject.traits[at].up_to(outcome.last_age()) }
-      inspections = plan.inspections else panic("a plan that measures has inspections")
+    var schedule: Schedule? = none
+    if not plan.measured.is_empty() and plan.inspections is some(inspections) {
       schedule = Schedule(inspections, entry, window.end, seeds.inspections.child(id))
-      readings(subject.traits[at], schedule, entry, last_passed: outcome.lower())
+    }
+
+    traits = shown.map(at => {
+      if is_measured[at] and schedule is some(visits) {
+        readings(subject.traits[at], visits, entry, last_passed: outcome.lower())
+      } else {
+        subject.traits[at].up_to(outcome.last_age())
+      }
     })
 
     records.push(Record { id, entry, outcome, traits })
-    stretches.push(own_stretches)
+    if not plan.dropout.effects.is_empty() { stretches.push(own_stretches) }
   }
 
   Study {
@@ -172,7 +179,7 @@ pub fn Study.tuned(cohort: Cohort, plan: Plan, unfinished_share: Probability) ->
   var limits = List<F64>()
   for at, record in full.records {
     if record.outcome.is_unfinished() { continue }
-    limits.push(plan.rate_limit(seeds, record.id, full.stretches[at], record.outcome.upper()))
+    limits.push(plan.rate_limit(seeds, record.id, full.stretches_of(at), record.outcome.upper()))
   }
 
   rate = rate_for(unfinished_share, full.records.size, limits)
@@ -208,7 +215,11 @@ pub fn Study.chance_of_staying(self, id: Int, age: F64) -> Probability fails Pro
 
   at = @records.partition_point(record => record.id < id)
   if at == @records.size or @records[at].id != id { fail :no_record(id) }
-  @plan.chance_of_staying(@records[at].entry, @stretches[at], age)
+  @plan.chance_of_staying(@records[at].entry, @stretches_of(at), age)
+}
+
+fn Study.stretches_of(self, at: Int) -> [Stretch] {
+  if @plan.dropout.effects.is_empty() { [] } else { @stretches[at] }
 }
 
 spec fn suits(plan: Plan, trait_names: [Text]) -> Bool {
@@ -225,7 +236,7 @@ spec fn window_of(cohort: Cohort, plan: Plan, id: Size) -> Window {
     []
   }
 
-  plan.window(seeds, id, stretches)
+  plan.window(seeds, id, entry, stretches)
 }
 
 spec fn has_traits_as_planned(record: Record, truth: [History], plan: Plan, names: [Text]) -> Bool {

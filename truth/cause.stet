@@ -72,7 +72,7 @@ pub fn Risk.stretches(self, traits: [History], start: F64, end: F64) -> List<Str
 }
 
 // Traits go by age, and effects by the time on the hazard's clock. For a cause, those are the same.
-fn Risk.scale_at(self, traits: [History], age: F64, time: F64) -> F64 fails Problem {
+inline fn Risk.scale_at(self, traits: [History], age: F64, time: F64) -> F64 fails Problem {
   var log_scale = 0.0
   for term in @terms {
     if term.from <= time < term.until {

@@ -17,7 +17,7 @@ pub fn Stretch.risk_by(self, hazard: Hazard, time: F64) -> F64 {
 
 // Returns when the tolerance that's `left` runs out. If it outlasts this stretch, this takes the
 // stretch's risk off it, and returns none.
-pub fn Stretch.strike(self, hazard: Hazard, edit left: F64) -> F64? {
+pub inline fn Stretch.strike(self, hazard: Hazard, edit left: F64) -> F64? {
   area = hazard.accumulated_between(@from, @until)
 
   // Some risk is always needed, or rounding could put an event where the hazard is zero. And an
