@@ -1,9 +1,13 @@
 // Which of a subject's traits a study sees, and how.
 
 import ../common/problem { Problem }
-import ../truth/traits { Change, History }
+import ../truth/traits { Change, History, is_known_by }
+import ./outcome { Outcome, first_age_in, last_age_in }
 import ./plan { Plan }
 import ./schedule { Schedule }
+
+// The trait is a position in the cohort's traits.
+pub data Sight { trait: Size, is_measured: Bool }
 
 // Checks the plan's lists of hidden and measured traits against the cohort's traits.
 internal fn check_lists(plan: Plan, trait_names: [Text]) fails Problem {
@@ -20,22 +24,53 @@ internal fn check_lists(plan: Plan, trait_names: [Text]) fails Problem {
   }
 }
 
-// Returns the positions among the cohort's traits of those that the study has.
-internal fn shown_positions(plan: Plan, trait_names: [Text]) -> List<Int> {
-  claim result == unhidden(plan, trait_names)
+// Returns how the study sees each trait that isn't hidden, in the cohort's order.
+internal fn sights_of(plan: Plan, trait_names: [Text]) -> List<Sight> {
+  claim are_planned(result, plan, trait_names)
 
-  List.filled_by(trait_names.size, at => at).filter(at => not plan.hidden.has(trait_names[at]))
+  shown =
+    List.filled_by(trait_names.size, at => at).filter(at => not plan.hidden.has(trait_names[at]))
+  prove shown == unhidden(plan, trait_names)
+  shown.map(at => Sight { trait: at, is_measured: plan.measured.has(trait_names[at]) })
+}
+
+// Returns the histories for a subject's record. It needs the schedule if any trait is measured.
+internal inline fn seen_traits(
+  truth: [History],
+  sights: [Sight],
+  schedule: Schedule?,
+  entry: F64,
+  outcome: Outcome,
+) -> List<History> {
+  proved require every sight in sights {
+    sight.trait < truth.size and (schedule is not none or not sight.is_measured)
+  }
+
+  claim are_seen(result, truth, sights, entry, outcome)
+
+  sights.map(sight => {
+    if sight.is_measured and schedule is some(visits) {
+      readings(truth[sight.trait], visits, entry, last_passed: outcome.lower())
+    } else {
+      truth[sight.trait].up_to(outcome.last_age())
+    }
+  })
 }
 
 // Returns what's read of a trait at entry, and at the inspections up to the last that the subject
 // passed. Only the first inspection after a change can read anything new, so it skips the rest.
-internal fn readings(truth: History, schedule: Schedule, entry: F64, last_passed: F64) -> History {
+fn readings(truth: History, schedule: Schedule, entry: F64, last_passed: F64) -> History {
   claim is_read_from(result, truth, entry, last_passed)
 
   initial = truth.value_at(entry)
   var changes = List<Change>(), read_at = entry
   for change in truth.changes {
-    if change.age <= read_at { continue }
+    invariant not (read_at < entry) and (read_at.is_nan() == entry.is_nan())
+    invariant every made in changes {
+      entry < made.age <= last_passed and made.value == truth.value_at(made.age)
+    }
+
+    if not (read_at < change.age) { continue }
     (_, next) = schedule.around(change.age)
     if not (change.age <= next <= last_passed) { break }
 
@@ -49,9 +84,37 @@ internal fn readings(truth: History, schedule: Schedule, entry: F64, last_passed
   History { initial, changes }
 }
 
+pub spec fn are_planned(sights: [Sight], plan: Plan, trait_names: [Text]) -> Bool {
+  shown = unhidden(plan, trait_names)
+  sights.size == shown.size and every i, sight in sights {
+    sight.trait == shown[i]
+      and sight.trait < trait_names.size
+      and sight.is_measured == plan.measured.has(trait_names[sight.trait])
+  }
+}
+
+// There's a history for each sight, and no other. Where it stops depends only on the outcome.
+pub spec fn are_seen(
+  seen: [History],
+  truth: [History],
+  sights: [Sight],
+  entry: F64,
+  outcome: Outcome,
+) -> Bool {
+  opaque
+  seen.size == sights.size and every i, sight in sights {
+    sight.trait < truth.size
+      and if sight.is_measured {
+        is_read_from(seen[i], truth[sight.trait], entry, first_age_in(outcome))
+      } else {
+        is_known_by(seen[i], truth[sight.trait], last_age_in(outcome))
+      }
+  }
+}
+
 // The history starts with the true value at entry. Each change has the true value at its own age,
 // which is after entry, and no later than the subject was last seen working.
-pub spec fn is_read_from(seen: History, truth: History, entry: F64, last_passed: F64) -> Bool {
+spec fn is_read_from(seen: History, truth: History, entry: F64, last_passed: F64) -> Bool {
   seen.initial == truth.value_at(entry) and every change in seen.changes {
     entry < change.age <= last_passed and change.value == truth.value_at(change.age)
   }

@@ -2,16 +2,15 @@
 
 import ../common/numbers { Probability }
 import ../common/problem { Problem }
-import ../truth/cohort { Cohort }
+import ../truth/cohort { Cohort, Subject }
 import ../truth/stretch { Stretch }
-import ../truth/traits { History, is_known_by }
+import ../truth/traits { History }
 import ./outcome {
-  Outcome, first_age_in, gives_true_reason, inspect, is_complete, is_exact, is_failure, is_truthful,
-  last_age_in, watch,
+  Outcome, gives_true_reason, inspect, is_complete, is_exact, is_failure, is_truthful, watch,
 }
-import ./plan { Dropout, Plan, Window, has_sound_effects, makes_sense }
-import ./schedule { Schedule }
-import ./sight { check_lists, has_sound_lists, is_read_from, readings, shown_positions, unhidden }
+import ./plan { Dropout, Plan, PlanSeeds, Window, has_sound_effects, makes_sense }
+import ./schedule { Inspections, Schedule }
+import ./sight { Sight, are_seen, check_lists, has_sound_lists, seen_traits, sights_of, unhidden }
 import ./tuning { nearest_count, rate_for }
 
 pub type Study {
@@ -79,15 +78,17 @@ pub fn Study.new(cohort: Cohort, plan: Plan) -> Study fails Problem {
     }
   }
 
-  // Where a record's traits stop depends only on its outcome, so it gives nothing more away.
+  // A record has nothing of a hidden trait. Where the others stop depends only on its outcome, so
+  // it gives nothing more away.
   claim if succeeds {
     every record in result.records {
       record.id < cohort.subjects.size
-        and has_traits_as_planned(
-          record,
+        and are_seen(
+          record.traits,
           cohort.subjects[record.id].traits,
-          plan,
-          cohort.trait_names,
+          sights_of(plan, cohort.trait_names),
+          record.entry,
+          record.outcome,
         )
     }
   }
@@ -104,53 +105,78 @@ pub fn Study.new(cohort: Cohort, plan: Plan) -> Study fails Problem {
 
   plan.validate()
   check_lists(plan, cohort.trait_names)
-  shown = shown_positions(plan, cohort.trait_names)
-  is_measured = cohort.trait_names.map(name => plan.measured.has(name))
+  sights = sights_of(plan, cohort.trait_names)
   risk = plan.dropout.risk(cohort.trait_names)
   seeds = plan.seeds(cohort.seed)
 
   var records = List<Record>(), stretches = List<List<Stretch>>(), left_out: Size = 0
   for id, subject in cohort.subjects {
     entry = plan.entry_age(seeds, id)
-    prove enters(cohort, plan, id) == not (subject.lifetime() <= entry)
-    if subject.lifetime() <= entry {
+    prove not entry.is_nan() by { cases plan.entry }
+    is_left_out = subject.failure is some(failure) and failure.age <= entry
+    prove enters(cohort, plan, id) == not is_left_out
+    if is_left_out {
       left_out += 1
       continue
     }
 
     own_stretches = risk.stretches(subject.traits, entry, plan.end_age(entry))
     window = plan.window(seeds, id, entry, own_stretches)
-    outcome = match plan.inspections {
-      some(inspections) =>
-        inspect(subject.failure, window, inspections, seeds.inspections.child(id))
-      none => watch(subject.failure, window)
-    }
-
-    var schedule: Schedule? = none
-    if not plan.measured.is_empty() and plan.inspections is some(inspections) {
-      schedule = Schedule(inspections, entry, window.end, seeds.inspections.child(id))
-    }
-
-    traits = shown.map(at => {
-      if is_measured[at] and schedule is some(visits) {
-        readings(subject.traits[at], visits, entry, last_passed: outcome.lower())
-      } else {
-        subject.traits[at].up_to(outcome.last_age())
-      }
-    })
-
-    records.push(Record { id, entry, outcome, traits })
+    records.push(follow(subject, id, window, plan.inspections, sights, seeds))
     if not plan.dropout.effects.is_empty() { stretches.push(own_stretches) }
   }
 
   Study {
     plan,
     cause_names: cohort.cause_names,
-    trait_names: shown.map(at => cohort.trait_names[at]),
+    trait_names: sights.map(sight => cohort.trait_names[sight.trait]),
     records,
     left_out,
     stretches,
   }
+}
+
+// Returns the record of a subject that was working at entry.
+inline fn follow(
+  subject: Subject,
+  id: Size,
+  window: Window,
+  inspections: Inspections?,
+  sights: [Sight],
+  seeds: PlanSeeds,
+) -> Record fails Problem {
+  proved require if subject.failure is some(failure) { window.entry < failure.age }
+  proved require every sight in sights {
+    sight.trait < subject.traits.size and (inspections is not none or not sight.is_measured)
+  }
+
+  claim succeeds or inspections is not none and fails :too_large(_)
+  claim if succeeds {
+    result.id == id
+      and identical(result.entry, window.entry)
+      and is_truthful(result.outcome, subject.failure)
+      and is_complete(result.outcome, subject.failure, window)
+      and gives_true_reason(result.outcome, window)
+      and are_seen(result.traits, subject.traits, sights, result.entry, result.outcome)
+      and if inspections is none {
+        is_exact(result.outcome, window)
+      } else {
+        result.outcome is not :failed_at(_, _)
+      }
+  }
+
+  outcome = match inspections {
+    some(visits) => inspect(subject.failure, window, visits, seeds.inspections.child(id))
+    none => watch(subject.failure, window)
+  }
+
+  var schedule: Schedule? = none
+  if inspections is some(visits) and sights.any(sight => sight.is_measured) {
+    schedule = Schedule(visits, window.entry, window.end, seeds.inspections.child(id))
+  }
+
+  traits = seen_traits(subject.traits, sights, schedule, window.entry, outcome)
+  Record { id, entry: window.entry, outcome, traits }
 }
 
 // Follows the cohort by this plan, but with the dropout rate that leaves this share of the records
@@ -237,17 +263,6 @@ spec fn window_of(cohort: Cohort, plan: Plan, id: Size) -> Window {
   }
 
   plan.window(seeds, id, entry, stretches)
-}
-
-spec fn has_traits_as_planned(record: Record, truth: [History], plan: Plan, names: [Text]) -> Bool {
-  shown = unhidden(plan, names)
-  truth.size == names.size and record.traits.size == shown.size and every i, at in shown {
-    if plan.measured.has(names[at]) {
-      is_read_from(record.traits[i], truth[at], record.entry, first_age_in(record.outcome))
-    } else {
-      is_known_by(record.traits[i], truth[at], last_age_in(record.outcome))
-    }
-  }
 }
 
 spec fn enters(cohort: Cohort, plan: Plan, id: Int) -> Bool {

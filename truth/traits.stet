@@ -29,6 +29,13 @@ pub type Changes = List<Change>
 
 // Returns the value that's in force at this age.
 pub fn History.value_at(self, age: F64) -> Finite {
+  claim if @changes.all(change => age < change.age) { result == @initial }
+  claim every at, change in @changes {
+    if change.age <= age and (at + 1 == @changes.size or age < @changes[at + 1].age) {
+      result == change.value
+    }
+  }
+
   passed = @changes.partition_point(change => change.age <= age)
   if passed == 0 { @initial } else { @changes[passed - 1].value }
 }
