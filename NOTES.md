@@ -52,6 +52,7 @@ None.
   inspections.
 - The chance of staying to an age counts a subject that leaves at that very age as still there. Asking
   about an id with no record is refused, and an age that's NaN panics.
+- The share of unfinished cases is of those who entered.
 - Tuning ignores the rate that the plan came with, and rounds half a record up. That's in floating
   point, where 0.145 of 100 records is just under 14.5.
 - Renaming a cause or a trait changes its random numbers. Reordering them doesn't.

@@ -34,6 +34,7 @@ fn main() {
 }
 ```
 [demo/main.stet](demo/main.stet) is a longer example, which prints records beside their truth.
+[demo/weights.stet](demo/weights.stet) has a study that the sick leave early, and weights that mend it.
 
 ## The truth
 `model.draw(count, seed)` returns a Cohort. Each of its `subjects` has its `traits`, and a `failure`
@@ -54,6 +55,10 @@ Use any unit of time, as long as it's the same throughout.
 Points start at age 0. `hazard.accumulated(t)` is the true cumulative hazard, to compare your estimate
 with, and `hazard.age_at(risk)` is its inverse.
 
+**A curve's formula mustn't overflow.** If it passes about 1e308 on the way to a risk that matters, the
+ages and chances that come from it may be wrong, and it isn't refused. For example, `:gompertz(1e-10,
+1.0)` scaled by exp(-700) never strikes, where it should at about 723. That goes for dropout too.
+
 | A trait's `source` | Each subject's value |
 |-|-|
 | `:chance(p)` | 1 with probability p, or else 0 |
@@ -72,8 +77,10 @@ can observe one cohort by any number of plans.
 |-|-|-|
 | `entry` | `:at(age)` or `:uniform(low, high)` | birth |
 | `end` | `:after(time)` from entry, or `:at_age(age)` | required |
-| `dropout` | `Dropout { rate, curve }`: the risk is rate × curve, by time since entry | a rate of 0, on a flat curve |
+| `dropout` | `Dropout { rate, curve, effects }`: the risk is rate × curve × each effect in force, by time since entry | a rate of 0, on a flat curve, with no effects |
 | `inspections` | `Inspections { period, jitter, missed }`: each is up to `jitter` early or late, and skipped with the chance `missed`. There's always one at entry and one at the end | none, so failures are seen exactly |
+| `hidden` | names of traits that the study has nothing of | none |
+| `measured` | names of traits that are only read at inspections | none |
 | `replicate` | another number gives other entries, dropouts and inspections | 0 |
 
 Each record has an `id`, an `entry` age, `traits`, and one of these as its `outcome`:
@@ -85,23 +92,74 @@ Each record has an `id`, an `entry` age, `traits`, and one of these as its `outc
 | `:dropped_out(last_seen)` | last_seen < T | yes |
 | `:outlasted(end)` | end < T | yes |
 
-`lower()`, `upper()` and `cause()` read any of them. A cause is a position in `cause_names`. Entry,
-dropout and inspections are independent of the lifetimes and the traits.
+`lower()`, `upper()`, `last_age()` and `cause()` read any of them. A cause is a position in
+`cause_names`. Entry and inspections are independent of the lifetimes and the traits, and so is dropout
+that has no effects.
 
 `Study.tuned(cohort, plan, share)` picks the dropout rate that leaves that share of the records
 unfinished, to the nearest record. If dropout can't do that, say because more than that outlast the
 study, it fails with the range that's possible. The rate is fitted to this cohort. For a simulation
 with many cohorts, tune once on a large one, and reuse that study's `plan`.
 
+## Dropout by traits, and traits that are poorly seen
+```stet
+plan = Plan {
+  end: :after(5.0),
+  dropout: Dropout { rate: 0.1, effects: [Effect { trait: "frail", ratio: 5.0 }] },
+  inspections: Inspections { period: 0.5 },
+  hidden: ["frail"],
+  measured: ["relapsed"],
+}
+
+study = Study(cohort, plan)
+for record in study.records {
+  if record.outcome.is_unfinished() { continue }
+  weight = 1.0 / study.chance_of_staying(record.id, record.outcome.last_age())
+  Console.print("the failure of {record.id} stands for {weight}")
+}
+```
+A dropout effect is written as a cause's is, but its `from` and `until` count time since entry. It uses
+the trait's true value at the subject's current age, whatever the study sees of that trait.
+
+**Dropout is no longer independent of the lifetimes** once it has an effect of a trait that also acts on
+a cause, or that you've `:given` so that it's correlated with one that does. It's still independent
+given the entry age and the true traits. So an analysis can allow for it if the study sees those traits
+exactly, but in general not from the records alone if one is hidden or measured.
+
+| A trait that's | What a record has of it |
+|-|-|
+| not listed | its true history, from birth to the last age in the outcome |
+| `measured` | its value at entry, and then each reading that differs from the one before, as a change at that inspection's age |
+| `hidden` | nothing, and it isn't in the study's `trait_names`. It still acts on causes and dropout, and stays in the true tables |
+
+Each inspection that's made, and finds the subject present and working, takes a reading. That includes
+the closing one, but not one that finds a failure. A record's `traits` are in the order of the study's
+`trait_names`, so hiding one moves those after it. Otherwise, hiding or measuring changes nothing else.
+
+`study.chance_of_staying(id, age)` is the true chance that a subject hasn't dropped out before that age,
+given its entry age and true traits, whatever its lifetime. It's 1 up to entry, and stays level after
+the study's end. It fails for a subject with no record. It's truth, to check your own weights against,
+so it's in no record or observed table.
+
+Even at a rate of 0, a plan is refused if it names a trait that the cohort doesn't have, has an effect
+whose `until` is before its `from`, lists a trait twice among the hidden and the measured, or measures
+one with no inspections. So is one whose effects scale dropout by more than exp(705) or less than
+exp(-705), for a subject that enters, between its entry and the study's end.
+
 ## Tables
 | Function | Its CSV columns |
 |-|-|
 | `true_csv(cohort)` | id, lifetime, cause, and each trait at birth |
-| `observed_csv(study)` | id, entry, lower, upper, outcome, cause, and each trait at entry |
+| `observed_csv(study)` | id, entry, lower, upper, outcome, cause, and each of the study's traits at entry |
 | `true_changes_csv(cohort)`, `observed_changes_csv(study)` | id, trait, age and value, for each later change |
+| `staying_csv(study)` | id, and staying: each record's true chance of staying to the last age in its outcome |
 
 Infinity is written `Inf`, and a cause that isn't known is empty. So the first two tables refuse a cause
 whose name is empty, as they do a trait that has the name of another column.
+
+**A cause named `NA`, `None` or the like is written as given.** By default R or pandas may read it as
+missing, and so take its failures for ones with no cause. Choose another name, or tell the reader that
+only an empty cell is missing.
 
 ## Mistakes, seeds and speed
 A number's range is in its type, so a negative rate doesn't compile, or panics if it's computed. Check
@@ -115,13 +173,15 @@ of a plan has its own random numbers, so changing one leaves the others' alone.
 With two causes, a million subjects take about a second to draw, and one or two more to tune and
 observe. A log-normal or summed hazard is inverted by search, and then drawing takes about ten. The time
 also grows with the square of a cause's number of age-limited effects, to about a minute for a hundred.
+The same goes for dropout's effects, in each study. A measured trait takes time for each of its true
+changes, and hardly more for frequent inspections.
 
 ## What's proved, and what's tested
 Proved, of every cohort and study that's returned:
 - Every observed interval contains the true failure time, and any cause in a record is the true one.
-  `lower()`, `upper()` and `cause()` give just what the outcome holds.
+  `lower()`, `upper()`, `last_age()` and `cause()` give just what the outcome holds.
 - Each failure has exactly one cause, which is one of the model's. Causes and traits keep their names
-  and their order from the model to the study.
+  and their order from the model to the study, which has just the traits that aren't hidden.
 - The table has each subject that was still working at its entry age, once, and `left_out` counts the
   rest.
 - No outcome has an age before the subject's entry, or after its dropout or the study's end. A failure
@@ -130,13 +190,20 @@ Proved, of every cohort and study that's returned:
   if it stayed to the end. With a dropout rate of 0, nobody drops out.
 - With no inspections, failures and dropouts have their exact ages. With inspections, a failure is
   always reported as an interval.
-- A record has its subject's true traits up to the last age in its outcome, and nothing later.
+- A record has a history for each trait that isn't hidden, and no other. One that isn't measured is the
+  true history up to the last age in the outcome, and nothing later.
+- A measured history starts with the true value at entry. Each of its changes has the true value at its
+  own age, which is after entry and no later than `lower()`. That those are the inspections' ages, and
+  that no reading is lost, is only tested.
+- The chance of staying is refused for just the ids that have no record, and is 1 up to entry.
 - A fixed entry age and the study's end are as the plan says.
 - Tuning changes nothing in a plan but its dropout rate, and all of the above holds of a tuned study.
 
 It's also proved that `Study(cohort, plan)` refuses a plan whose entry ages are out of order, whose end
-is before an entry or infinite, or whose jitter is over half the period. It refuses no other, except
-that it may refuse inspections as too many. Where that limit lies is only tested.
+is before an entry or infinite, or whose jitter is over half the period. It refuses one that names an
+unknown trait, has an effect that ends before it starts, lists a trait twice, or measures with no
+inspections. It refuses no other, except that it may refuse inspections as too many, or dropout's
+effects as too large. Where those limits lie is only tested.
 
 A plan can't change the true lifetimes, since `draw` isn't given one, and a study can only read its
 cohort.
@@ -146,8 +213,8 @@ about distributions or the CSV text, and they don't rule out a panic.
 
 Checked on every call:
 - That a tuned study has the share you asked for. If not, tuning fails.
-- That a lifetime is over 0, and that neither dropout nor the end comes before entry. If not, it's a
-  bug in this package, and the call panics.
+- That a lifetime is over 0, that neither dropout nor the end comes before entry, and that a chance of
+  staying is from 0 to 1. If not, it's a bug in this package, and the call panics.
 
 Only tested:
 - That lifetimes, causes and traits follow the model. The tests compare them with numerical
@@ -156,10 +223,15 @@ Only tested:
 - That random ages of entry, dropout and inspection follow the plan, that an interval is between
   neighboring inspections, and that a dropout is last seen at its last inspection. A likelihood analysis
   of a masked study is tested to peak near the true parameters.
+- That the chance of staying follows the rate, the curve and the effects, by comparing it with numerical
+  integration. That each subject drops out just where that chance falls to its own random number, and
+  that raising its risk never makes it leave later.
+- That a measured trait has just what reading it at each inspection would give, and that hiding or
+  measuring changes nothing else in a study.
 - That each cause, trait, part of a plan and subject has its own random numbers, and that a new seed
   renews them all, and a new replicate all of the plan's. These are compared in pairs, by tests that pin
   no numbers.
 - That an unfinished record's outcome doesn't hint at a failure that wasn't seen.
 - That the CSV tables hold the records with all their digits, and join by id.
 - That tuning finds a rate when there is one, and otherwise gives the range that's possible.
-- Which models are refused, and that seeds repeat. Only the demo's test pins what a seed draws.
+- Which models are refused, and that seeds repeat. Only the two examples' tests pin what a seed draws.
