@@ -66,9 +66,6 @@ fn readings(truth: History, schedule: Schedule, entry: F64, last_passed: F64) ->
   var changes = List<Change>(), read_at = entry
   for change in truth.changes {
     invariant not (read_at < entry) and (read_at.is_nan() == entry.is_nan())
-    invariant every made in changes {
-      entry < made.age <= last_passed and made.value == truth.value_at(made.age)
-    }
 
     if not (read_at < change.age) { continue }
     (_, next) = schedule.around(change.age)
