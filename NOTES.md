@@ -1,10 +1,12 @@
 # Notes
 
 ## Open questions about the spec
-None.
+- With decimals, a failure that was seen exactly usually gets a lower and an upper that are one last
+  place apart, since one rounded age wouldn't contain it (rule 1). Its outcome still reads `failed_at`,
+  as in the record. Should such a row read `failed_between` instead?
 
 ## What must always hold
-1. Every observed interval contains the true failure time.
+1. Every observed interval contains the true failure time, in a rounded table too.
 2. Each failure has exactly one cause, and the observed table never names another.
 3. Subjects that fail before entering are left out of the observed table and counted. Everyone else
    is in it once.
@@ -16,13 +18,18 @@ None.
 8. A record says truly why it ends, and gives away no more about the lifetime than its outcome does.
 9. Causes, traits, subjects and the parts of a plan never share random numbers. A new seed renews them
    all, and a new replicate renews all of the plan's.
-10. The CSV tables say what the records say, and a subject has the same id in each.
+10. The CSV tables say what the records say, but for any rounding that I ask for, and a subject has the
+    same id in each.
 11. Subjects drop out just as the chance of staying says. That chance is truth, so it's in no record
     and no observed table.
 12. A subject keeps its random numbers, so raising its risk of dropout never makes it leave later,
     rounding aside.
 13. A record has nothing of a hidden trait, and of a measured one only what was read.
 14. Hiding or measuring a trait changes nothing else in a study.
+15. Every age in a rounded table has just the decimals that I asked for, and is less than one in the last
+    place from the age in the unrounded table.
+16. No age in a rounded table is before that subject's entry in the observed table with the same decimals.
+17. If I don't ask for decimals, I get the tables with all their digits, by the same calls as ever.
 
 ## Other rules
 - A lifetime is always over 0. One too long for a 64-bit float counts as never failing.
@@ -56,3 +63,6 @@ None.
 - Tuning ignores the rate that the plan came with, and rounds half a record up. That's in floating
   point, where 0.145 of 100 records is just under 14.5.
 - Renaming a cause or a trait changes its random numbers. Reordering them doesn't.
+- In a rounded table, `upper` is rounded up and every other age down. It's the digits in the unrounded
+  table that are rounded, so 0.3 stays 0.3, and 1e23 is a 1 and 23 zeros.
+- A change that's rounded to its subject's entry, or to another change's age, keeps its row.
