@@ -15,6 +15,7 @@ part tables
 import csv
 import ./common/numbers
 import ./common/problem
+import ./common/rounding
 import ./observation/outcome
 import ./observation/plan
 import ./observation/schedule
@@ -30,6 +31,7 @@ pub type NonNegative = numbers.NonNegative
 pub type Positive = numbers.Positive
 pub type Probability = numbers.Probability
 pub type BelowOne = numbers.BelowOne
+pub type Decimals = numbers.Decimals
 
 pub type Problem = problem.Problem
 

@@ -1,7 +1,12 @@
 // The true and observed records as CSV, for R, pandas and the like. Numbers are written with all
-// their digits, since rounding could move a lifetime out of its interval.
+// their digits, unless the caller asks for the observed ages to be rounded.
 
 part of lifetimes
+
+// How an observed table writes its ages. With decimals, `upper` is rounded up and every other age
+// down, since rounding to the nearest could move a lifetime out of its interval.
+// It isn't an optional, or the none from `Decimals.of(10)` would quietly give all the digits.
+pub type Precision = all_digits | decimals(Decimals)
 
 // Returns a row for each subject: id, lifetime, cause, and each trait's value at birth.
 pub fn true_csv(truth: Cohort) -> Text fails Problem {
@@ -20,14 +25,14 @@ pub fn true_csv(truth: Cohort) -> Text fails Problem {
 
 // Returns a row for each record: id, entry, lower, upper, outcome, cause, and each trait's value at
 // entry.
-pub fn observed_csv(seen: Study) -> Text fails Problem {
+pub fn observed_csv(seen: Study, ages: Precision = :all_digits) -> Text fails Problem {
   check_named(seen.cause_names)
   var out = with_header(["id", "entry", "lower", "upper", "outcome", "cause"], seen.trait_names)
   for record in seen.records {
     out.write_cell("{record.id}")
-    out.write_cell(number_cell(record.entry))
-    out.write_cell(number_cell(record.outcome.lower()))
-    out.write_cell(number_cell(record.outcome.upper()))
+    out.write_cell(age_cell(record.entry, ages, :down))
+    out.write_cell(age_cell(record.outcome.lower(), ages, :down))
+    out.write_cell(age_cell(record.outcome.upper(), ages, :up))
     out.write_cell(record.outcome.name)
     out.write_cell(cause_cell(record.outcome.cause(), seen.cause_names))
     for history in record.traits { out.write_cell(number_cell(history.value_at(record.entry))) }
@@ -98,6 +103,13 @@ fn write_changes(edit out: csv.Writer, id: Size, names: [Text], histories: [Hist
       if change.age <= after { continue }
       out.write_row(["{id}", names[index], number_cell(change.age), number_cell(change.value)])
     }
+  }
+}
+
+fn age_cell(age: F64, precision: Precision, direction: rounding.Direction) -> Text {
+  match precision {
+    :decimals(decimals) if age != numbers.forever => rounding.rounded_text(age, decimals, direction)
+    else => number_cell(age)
   }
 }
 

@@ -1,0 +1,184 @@
+// The observed tables with their ages to a few decimals.
+
+import csv
+import lifetimes {
+  Cause, Change, Decimals, Dropout, Hazard, History, Inspections, Model, Plan, Point, Study, Trait,
+  observed_csv,
+}
+
+fn sudden_at(age: F64, rate: F64 = 1e9) -> Hazard {
+  :steps([Point { age: 0.0, rate: 0.0 }, Point { age, rate }])
+}
+
+fn one_subject(take hazard: Hazard = sudden_at(4.5), take changes: List<Change> = []) -> Model {
+  Model {
+    causes: [Cause { name: "wear", hazard }],
+    traits: [Trait { name: "load", source: :given([History { initial: 0.123456, changes }]) }],
+  }
+}
+
+fn study_of(model: Model, plan: Plan) -> Study { Study(model.draw(1, seed: 0), plan) }
+
+// Returns the only row of the observed table.
+fn row_of(study: Study, decimals: Decimals) -> Text {
+  [header, row] = observed_csv(study, :decimals(decimals)).lines() else panic("there's one row")
+  expect header == "id,entry,lower,upper,outcome,cause,load"
+  row
+}
+
+fn number(cell: Str) -> F64 {
+  if cell == "Inf" { F64.infinity() } else { cell.to_float() else panic("{cell} isn't a number") }
+}
+
+const yearly = Plan {
+  entry: :at(1.0),
+  end: :at_age(10.0),
+  inspections: Inspections { period: 1.0 },
+}
+
+const watched = Plan { entry: :at(1.2341), end: :at_age(10.0) }
+
+test "round ages are written with just the decimals that were asked for" {
+  study = study_of(one_subject(), yearly)
+  expect row_of(study, 2) == "0,1.00,4.00,5.00,failed_between,wear,0.123456"
+  expect row_of(study, 0) == "0,1,4,5,failed_between,wear,0.123456"
+}
+
+test "long ages are rounded" {
+  study = study_of(one_subject(), Plan { ..watched, inspections: Inspections { period: 1.6669 } })
+  expect row_of(study, 2) == "0,1.23,2.90,4.57,failed_between,wear,0.123456"
+  expect row_of(study, 1) == "0,1.2,2.9,4.6,failed_between,wear,0.123456"
+}
+
+test "an unfinished case still has an upper of Inf" {
+  expect row_of(study_of(one_subject(), Plan { ..watched, end: :at_age(3.14159) }), 2)
+    == "0,1.23,3.14,Inf,outlasted,,0.123456"
+
+  dropout = Dropout { rate: 1.0, curve: sudden_at(2.0) }
+  expect row_of(study_of(one_subject(), Plan { ..watched, dropout }), 2)
+    == "0,1.23,3.23,Inf,dropped_out,,0.123456"
+}
+
+test "small and large ages have no exponent" {
+  study = study_of(one_subject(:constant(0.0)), Plan { entry: :at(1e-7), end: :at_age(1e21) })
+  expect row_of(study, 3) == "0,0.000,1000000000000000000000.000,Inf,outlasted,,0.123456"
+  expect row_of(study, 9).starts_with("0,0.000000100,")
+}
+
+test "an interval keeps a lifetime that rounding to the nearest would leave out" {
+  expect row_of(study_of(one_subject(sudden_at(3.7)), Plan { ..yearly, entry: :at(1.6) }), 0)
+    == "0,1,3,5,failed_between,wear,0.123456"
+  expect row_of(study_of(one_subject(sudden_at(4.2)), Plan { ..yearly, entry: :at(1.4) }), 0)
+    == "0,1,3,5,failed_between,wear,0.123456"
+  expect row_of(study_of(one_subject(sudden_at(4.9)), Plan { ..watched, end: :at_age(4.8) }), 0)
+    == "0,1,4,Inf,outlasted,,0.123456"
+}
+
+test "an inspection that's a float past a round age is rounded up, as a lifetime may be there" {
+  model = one_subject(sudden_at(0.3, rate: 1e300))
+  expect model.draw(1, seed: 0).subjects[0].lifetime() == 0.30000000000000004
+  study = study_of(model, Plan { end: :at_age(1.0), inspections: Inspections { period: 0.1 } })
+  expect row_of(study, 1) == "0,0.0,0.2,0.4,failed_between,wear,0.123456"
+}
+
+test "an exact failure lies between lower and upper, which are equal only if it's round" {
+  expect row_of(study_of(one_subject(), watched), 2) == "0,1.23,4.50,4.51,failed_at,wear,0.123456"
+
+  at_the_very_age = one_subject(sudden_at(4.5.nextafter(0.0), rate: 1e300))
+  expect row_of(study_of(at_the_very_age, watched), 2) == "0,1.23,4.50,4.50,failed_at,wear,0.123456"
+}
+
+test "a whole study whose ages need no more decimals keeps every value" {
+  model = Model { causes: [Cause { name: "wear", hazard: :weibull(shape: 3.0, scale: 8.0) }] }
+  study = Study(model.draw(100_000, seed: 1), Plan {
+    entry: :at(2.0),
+    end: :at_age(10.0),
+    dropout: Dropout { rate: 0.1 },
+    inspections: Inspections { period: 0.25 },
+  })
+
+  full = csv.rows(observed_csv(study), ',')
+  rounded = csv.rows(observed_csv(study, :decimals(2)), ',')
+  expect rounded.size == full.size > 95_000 and rounded[0] == full[0]
+  for at in 1..full.size {
+    expect rounded[at][0] == full[at][0] and rounded[at][4..] == full[at][4..]
+    for column in 1..=3 {
+      expect number(rounded[at][column]) == number(full[at][column])
+    }
+  }
+}
+
+test "only 0 to 9 decimals can be asked for" {
+  count = each(-1..=10)
+  expect (Decimals.of(count) is none) == (count == -1 or count == 10)
+}
+
+test "a rounded table refuses the names that an unrounded one does" {
+  clash = Model { ..one_subject(), traits: [Trait { name: "entry", source: :chance(0.5) }] }
+  expect observed_csv(study_of(clash, yearly), :decimals(2)) fails :column_taken("entry")
+
+  unnamed = Model { ..one_subject(), causes: [Cause { name: "", hazard: sudden_at(4.5) }] }
+  expect observed_csv(study_of(unnamed, yearly), :decimals(2)) fails :unnamed_cause
+}
+
+// Returns a cohort and a study with every kind of random age, in this unit of time.
+fn messy_study(unit: F64, is_inspected: Bool) -> (lifetimes.Cohort, Study) {
+  model = Model {
+    causes: [Cause { name: "wear", hazard: :weibull(shape: 2.0, scale: 4.0 * unit) }],
+    traits: [
+      Trait { name: "size", source: :normal(0.0, 1.0) },
+      Trait { name: "leaking", source: :switches_on(:constant(0.3 / unit)) },
+      Trait { name: "noisy", source: :switches_on(:constant(0.3 / unit)) },
+    ],
+  }
+
+  inspections = Inspections { period: 0.7 * unit, jitter: 0.2 * unit, missed: 0.2 }
+  plan = Plan {
+    entry: :uniform(0.0, 3.0 * unit),
+    end: :after(3.0 * unit),
+    dropout: Dropout { rate: 0.2 / unit },
+    inspections: if is_inspected { inspections } else { none },
+    measured: if is_inspected { ["noisy"] } else { [] },
+  }
+
+  cohort = model.draw(150, seed: 1)
+  (cohort, Study(cohort, plan))
+}
+
+// Checks the cell's form, and that it's under one in its last place from the unrounded cell. That's
+// worked out in whole numbers, since floats can't tell at the ninth decimal of a large age.
+fn expect_close(cell: Str, full: Str, decimals: Decimals) {
+  if full == "Inf" {
+    expect cell == "Inf"
+    return
+  }
+
+  (whole, fraction) = cell.cut('.')
+  expect whole.size > 0
+    and fraction.map(digits => digits.size) == if decimals > 0 { decimals } else { none }
+  last_places = cell.replace(".", "").parse_digits(10) else panic("{cell} isn't just digits")
+
+  (full_whole, full_fraction) = number(full).without_exponent().cut('.')
+  places = (full_fraction else "").pad_end(decimals, '0')
+  below = "{full_whole}{places[..decimals]}".parse_digits(10) else panic("{full} is too large")
+  expect last_places == below or last_places == below + 1 and places.size > decimals
+}
+
+test "a rounded row has close ages from its entry on, and its interval has the true lifetime" {
+  (cohort, study) = messy_study(unit: each(1e-7, 1.0, 1e8), is_inspected: each(true, false))
+  full = csv.rows(observed_csv(study), ',')
+  for decimals in 0..=9 {
+    rounded = csv.rows(observed_csv(study, :decimals(decimals)), ',')
+    expect rounded.size == full.size > 100 and rounded[0] == full[0]
+    for at, record in study.records {
+      row = rounded[at + 1]
+      expect row[0] == full[at + 1][0] and row[4..] == full[at + 1][4..]
+      for column in 1..=3 { expect_close(row[column], full[at + 1][column], decimals) }
+
+      (entry, lower, upper) = (number(row[1]), number(row[2]), number(row[3]))
+      lifetime = cohort.subjects[record.id].lifetime()
+      expect entry <= lower and entry < lifetime
+      expect lower < lifetime <= upper or row[4] == "failed_at" and lower == lifetime == upper
+    }
+  }
+}
