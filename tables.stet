@@ -46,17 +46,17 @@ pub fn observed_csv(seen: Study, ages: Precision = :all_digits) -> Text fails Pr
 pub fn true_changes_csv(truth: Cohort) -> Text {
   var out = changes_writer()
   for id, subject in truth.subjects {
-    write_changes(edit out, id, truth.trait_names, subject.traits, after: 0.0)
+    write_changes(edit out, id, truth.trait_names, subject.traits, after: 0.0, ages: :all_digits)
   }
 
   out.take_text()
 }
 
 // Returns the same for each change from a record's entry to the last age in its outcome.
-pub fn observed_changes_csv(seen: Study) -> Text {
+pub fn observed_changes_csv(seen: Study, ages: Precision = :all_digits) -> Text {
   var out = changes_writer()
   for record in seen.records {
-    write_changes(edit out, record.id, seen.trait_names, record.traits, after: record.entry)
+    write_changes(edit out, record.id, seen.trait_names, record.traits, after: record.entry, ages)
   }
 
   out.take_text()
@@ -97,11 +97,21 @@ fn changes_writer() -> csv.Writer {
   out
 }
 
-fn write_changes(edit out: csv.Writer, id: Size, names: [Text], histories: [History], after: F64) {
+fn write_changes(
+  edit out: csv.Writer,
+  id: Size,
+  names: [Text],
+  histories: [History],
+  after: F64,
+  ages: Precision,
+) {
   for index, history in histories {
     for change in history.changes {
       if change.age <= after { continue }
-      out.write_row(["{id}", names[index], number_cell(change.age), number_cell(change.value)])
+
+      // Rounding up could put a change after the last age in an unfinished case's row.
+      age = age_cell(change.age, ages, :down)
+      out.write_row(["{id}", names[index], age, number_cell(change.value)])
     }
   }
 }

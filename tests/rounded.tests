@@ -1,9 +1,11 @@
 // The observed tables with their ages to a few decimals.
 
 import csv
+import sim
+import tasks
 import lifetimes {
   Cause, Change, Decimals, Dropout, Hazard, History, Inspections, Model, Plan, Point, Study, Trait,
-  observed_csv,
+  observed_changes_csv, observed_csv,
 }
 
 fn sudden_at(age: F64, rate: F64 = 1e9) -> Hazard {
@@ -108,9 +110,17 @@ test "a whole study whose ages need no more decimals keeps every value" {
   }
 }
 
-test "only 0 to 9 decimals can be asked for" {
+test "neither table can be had with -1 or 10 decimals" {
+  study = study_of(one_subject(), yearly)
   count = each(-1..=10)
   expect (Decimals.of(count) is none) == (count == -1 or count == 10)
+  if count == -1 or count == 10 {
+    sim.allow_panics(2)
+    expect tasks.isolated(() => observed_csv(study, :decimals(count))) fails tasks.StopReport { .. }
+    expect tasks.isolated(
+      () => observed_changes_csv(study, :decimals(count))
+    ) fails tasks.StopReport { .. }
+  }
 }
 
 test "a rounded table refuses the names that an unrounded one does" {
@@ -179,6 +189,57 @@ test "a rounded row has close ages from its entry on, and its interval has the t
       lifetime = cohort.subjects[record.id].lifetime()
       expect entry <= lower and entry < lifetime
       expect lower < lifetime <= upper or row[4] == "failed_at" and lower == lifetime == upper
+    }
+  }
+}
+
+test "changes that come to have the same age both stay, and the true table isn't rounded" {
+  changes = [
+    Change { age: 2.0012, value: 2.0 },
+    Change { age: 2.0034, value: 3.0 },
+    Change { age: 3.1, value: 0.987654 },
+  ]
+
+  cohort = one_subject(changes: changes).draw(1, seed: 0)
+  header = "id,trait,age,value\n"
+  expect observed_changes_csv(Study(cohort, yearly), :decimals(2))
+    == header + "0,load,2.00,2\n0,load,2.00,3\n0,load,3.10,0.987654\n"
+  expect observed_changes_csv(Study(cohort, Plan { ..yearly, measured: ["load"] }), :decimals(2))
+    == header + "0,load,3.00,3\n0,load,4.00,0.987654\n"
+  expect lifetimes.true_changes_csv(cohort)
+    == header + "0,load,2.0012,2\n0,load,2.0034,3\n0,load,3.1,0.987654\n"
+}
+
+test "a change just after entry or just before the end stays within its subject's row" {
+  changes = [
+    Change { age: 1.2361, value: 1.0 },
+    Change { age: 1.2371, value: 2.0 },
+    Change { age: 3.148, value: 3.0 },
+  ]
+
+  study = study_of(one_subject(changes: changes), Plan { entry: :at(1.237), end: :at_age(3.149) })
+  expect row_of(study, 2) == "0,1.23,3.14,Inf,outlasted,,1"
+  expect observed_changes_csv(study, :decimals(2))
+    == "id,trait,age,value\n0,load,1.23,2\n0,load,3.14,3\n"
+}
+
+test "a rounded change has a close age, from its subject's entry to its last age" {
+  (_, study) = messy_study(unit: each(1e-7, 1.0, 1e8), is_inspected: each(true, false))
+  full = csv.rows(observed_changes_csv(study), ',')
+  for decimals in 0..=9 {
+    subjects = csv.rows(observed_csv(study, :decimals(decimals)), ',')
+    rounded = csv.rows(observed_changes_csv(study, :decimals(decimals)), ',')
+    expect rounded.size == full.size > 20 and rounded[0] == full[0]
+    for at in 1..full.size {
+      [id, trait, age, value] = rounded[at] else panic("a row has four cells")
+      expect [id, trait, full[at][2], value] == full[at]
+      expect_close(age, full[at][2], decimals)
+
+      // A reading is only taken of a subject that's found working.
+      row = subjects.first_where(other => other[0] == id) else panic("{id} has no row")
+      is_reading = study.plan.measured.has(trait)
+      last_age = if is_reading or row[3] == "Inf" { row[2] } else { row[3] }
+      expect number(row[1]) <= number(age) <= number(last_age)
     }
   }
 }
