@@ -161,11 +161,29 @@ whose name is empty, as they do a trait that has the name of another column.
 missing, and so take its failures for ones with no cause. Choose another name, or tell the reader that
 only an empty cell is missing.
 
+### Ages to a few decimals
+Numbers are written with all their digits. To make the two observed tables look like a register's, ask
+for 0 to 9 decimals:
+```stet
+records = lifetimes.observed_csv(study, ages: :decimals(2))  // 0,1.23,2.90,4.57,failed_between,…
+changes = lifetimes.observed_changes_csv(study, ages: :decimals(2))
+```
+Each age then has exactly that many, with no exponent, and with no point for 0. Infinity is still `Inf`.
+The rows and the other cells stay as they are, even where two changes come to have the same age.
+
+**`upper` is rounded up, and every other age down,** so that each interval still contains the true
+lifetime. An age moves by less than one in its last place, and not at all if it needs no more decimals.
+- A `failed_at` row keeps its outcome, but a failure at 4.567 has a `lower` of 4.56 and an `upper` of
+  4.57. Read it as that interval. The two are only equal if the age needed no rounding.
+- An age that's off by a float's error is rounded the same way. With a period of 0.1, the third
+  inspection is at 0.30000000000000004, so as an `upper` with one decimal it's 0.4. To avoid that, use a
+  period that floats hold exactly, such as 0.25 or a whole number of days, from a round age of entry.
+
 ## Mistakes, seeds and speed
 A number's range is in its type, so a negative rate doesn't compile, or panics if it's computed. Check
-one from outside with `Positive.of(x)`, `Points.of(list)` and the like, and the chance of a missed
-inspection with `BelowOne.of(x)`. Other mistakes, such as an effect of an unknown trait, fail with a
-`Problem` that says what's wrong.
+one from outside with `Positive.of(x)`, `Points.of(list)` and the like, the chance of a missed
+inspection with `BelowOne.of(x)`, and a number of decimals with `Decimals.of(n)`. Other mistakes, such
+as an effect of an unknown trait, fail with a `Problem` that says what's wrong.
 
 A seed repeats its data, and a larger cohort starts with the same subjects. Each cause, trait and part
 of a plan has its own random numbers, so changing one leaves the others' alone.
@@ -208,8 +226,11 @@ effects as too large. Where those limits lie is only tested.
 A plan can't change the true lifetimes, since `draw` isn't given one, and a study can only read its
 cohort.
 
-The proofs stop at the records, and take each subject's random ages as they come. So they say nothing
-about distributions or the CSV text, and they don't rule out a panic.
+Of rounding, just one step is proved: dropping an age's last digits goes in the direction that's asked
+for, by less than one in the last place that's kept.
+
+The other proofs stop at the records, and take each subject's random ages as they come. So they say
+nothing about distributions or the CSV text, and they don't rule out a panic.
 
 Checked on every call:
 - That a tuned study has the share you asked for. If not, tuning fails.
@@ -233,5 +254,8 @@ Only tested:
   no numbers.
 - That an unfinished record's outcome doesn't hint at a failure that wasn't seen.
 - That the CSV tables hold the records with all their digits, and join by id.
+- That a rounded table has the decimals you asked for, with each age less than one in the last place
+  from the unrounded one and none before its subject's entry, that its intervals contain the true
+  lifetimes, and that nothing else in it changes. The rounding is compared with doing it by hand.
 - That tuning finds a rate when there is one, and otherwise gives the range that's possible.
 - Which models are refused, and that seeds repeat. Only the two examples' tests pin what a seed draws.

@@ -1,12 +1,12 @@
 // The observed tables with their ages to a few decimals.
 
 import csv
-import sim
-import tasks
 import lifetimes {
   Cause, Change, Decimals, Dropout, Hazard, History, Inspections, Model, Plan, Point, Study, Trait,
   observed_changes_csv, observed_csv,
 }
+import sim
+import tasks
 
 fn sudden_at(age: F64, rate: F64 = 1e9) -> Hazard {
   :steps([Point { age: 0.0, rate: 0.0 }, Point { age, rate }])
