@@ -177,7 +177,7 @@ lifetime. An age moves by less than one in its last place, and not at all if it 
   4.57. Read it as that interval. The two are only equal if the age needed no rounding.
 - An age that's off by a float's error is rounded the same way. With a period of 0.1, the third
   inspection is at 0.30000000000000004, so as an `upper` with one decimal it's 0.4. To avoid that, use a
-  period that floats hold exactly, such as 0.25 or a whole number of days, from a round age of entry.
+  period that floats hold exactly, such as 0.25 or 7, and a whole number for the age of entry.
 
 ## Mistakes, seeds and speed
 A number's range is in its type, so a negative rate doesn't compile, or panics if it's computed. Check
