@@ -195,19 +195,21 @@ The same goes for dropout's effects, in each study. A measured trait takes time 
 changes, and hardly more for frequent inspections.
 
 ## What's proved, and what's tested
+The proofs are about the records in a cohort or a study. They don't cover the CSV tables, rounded or
+not, or how the random ages are distributed, and they don't rule out a panic.
+
 Proved, of every cohort and study that's returned:
 - Every observed interval contains the true failure time, and any cause in a record is the true one.
   `lower()`, `upper()`, `last_age()` and `cause()` give just what the outcome holds.
 - Each failure has exactly one cause, which is one of the model's. Causes and traits keep their names
   and their order from the model to the study, which has just the traits that aren't hidden.
-- The table has each subject that was still working at its entry age, once, and `left_out` counts the
-  rest.
+- Each subject that was still working at its entry age has one record, and `left_out` counts the rest.
 - No outcome has an age before the subject's entry, or after its dropout or the study's end. A failure
   during the study is always reported if the subject stays to the end.
 - A subject is only said to have dropped out if it left before the end, and to have outlasted the study
   if it stayed to the end. With a dropout rate of 0, nobody drops out.
-- With no inspections, failures and dropouts have their exact ages. With inspections, a failure is
-  always reported as an interval.
+- With no inspections, failures and dropouts have their exact ages. With inspections, any failure that's
+  reported is an interval.
 - A record has a history for each trait that isn't hidden, and no other. One that isn't measured is the
   true history up to the last age in the outcome, and nothing later.
 - A measured history starts with the true value at entry. Each of its changes has the true value at its
@@ -217,23 +219,23 @@ Proved, of every cohort and study that's returned:
 - A fixed entry age and the study's end are as the plan says.
 - Tuning changes nothing in a plan but its dropout rate, and all of the above holds of a tuned study.
 
-It's also proved that `Study(cohort, plan)` refuses a plan whose entry ages are out of order, whose end
-is before an entry or infinite, or whose jitter is over half the period. It refuses one that names an
-unknown trait, has an effect that ends before it starts, lists a trait twice, or measures with no
-inspections. It refuses no other, except that it may refuse inspections as too many, or dropout's
-effects as too large. Where those limits lie is only tested.
+It's also proved that `Study(cohort, plan)` refuses a plan if:
+- its entry ages are out of order, or its end is infinite or before the latest age of entry
+- its jitter is over half the period
+- it names an unknown trait, or has an effect that ends before it starts
+- it lists a trait twice among the hidden and the measured, or measures one with no inspections
+
+Any other plan is accepted, unless it has too many inspections, or its effects on dropout are too large.
+Where those two limits lie is only tested.
 
 A plan can't change the true lifetimes, since `draw` isn't given one, and a study can only read its
 cohort.
 
-Of rounding, just one step is proved: dropping an age's last digits goes in the direction that's asked
-for, by less than one in the last place that's kept.
-
-The other proofs stop at the records, and take each subject's random ages as they come. So they say
-nothing about distributions or the CSV text, and they don't rule out a panic.
+In rounding, only the arithmetic that drops an age's last digits is proved. That `upper` goes up and the
+other ages down, so that a rounded interval contains the true lifetime, is only tested.
 
 Checked on every call:
-- That a tuned study has the share you asked for. If not, tuning fails.
+- That a tuned study has the share you asked for, to the nearest record. If not, tuning fails.
 - That a lifetime is over 0, that neither dropout nor the end comes before entry, and that a chance of
   staying is from 0 to 1. If not, it's a bug in this package, and the call panics.
 
@@ -244,6 +246,7 @@ Only tested:
 - That random ages of entry, dropout and inspection follow the plan, that an interval is between
   neighboring inspections, and that a dropout is last seen at its last inspection. A likelihood analysis
   of a masked study is tested to peak near the true parameters.
+- That a failure which an inspection finds is reported, even if the subject would have dropped out later.
 - That the chance of staying follows the rate, the curve and the effects, by comparing it with numerical
   integration. That each subject drops out just where that chance falls to its own random number, and
   that raising its risk never makes it leave later.
