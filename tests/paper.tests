@@ -1,7 +1,8 @@
 // The ages of inspections and of the study's end, which are those that adding on paper gives.
 
 import lifetimes {
-  Cause, Change, Hazard, History, Inspections, Model, Plan, Point, Precision, Study, Trait,
+  Cause, Change, Decimals, Dropout, Effect, Hazard, History, Inspections, Model, Plan, Point,
+  Precision, Study, Trait,
 }
 
 fn wall_at(age: F64, rate: F64 = 1e9) -> Hazard {
@@ -52,4 +53,101 @@ test "a change at the very age of an inspection is read there" {
 
   study = Study(model.draw(1, seed: 1), Plan { ..inspected(0.3), measured: ["score"] })
   expect study.records[0].traits == [history]
+}
+
+// Observes a subject whose trait changes at each of these ages, and is measured.
+fn expect_read_at(ages: [F64], plan: Plan) {
+  changes = List.filled_by(ages.size, at => Change { age: ages[at], value: F64(at + 1) })
+  history = History { initial: 0.0, changes }
+  model = Model {
+    causes: [Cause { name: "a", hazard: :constant(0.0) }],
+    traits: [Trait { name: "score", source: :given([history]) }],
+  }
+
+  record = Study(model.draw(1, seed: 1), Plan { ..plan, measured: ["score"] }).records[0]
+  expect record.traits == [history] and record.outcome == :outlasted(ages[ages.size - 1])
+}
+
+// Times are whole numbers of their last decimal place, so that adding them is exact.
+type Places = Int where 1 <= it <= 9999
+type Count = Int where 1 <= it <= 20
+
+test "each inspection and the end are at the sum on paper, at any age under a million" (
+  decimals: Decimals,
+  early: Places,
+  period: Places,
+  count: Count,
+) {
+  // The end is at an inspection, or just one last place after it.
+  length = count * period + each(0, 1)
+  entry = each(0, early, 1_000_000 * 10.pow(decimals) - length - early)
+  due = List.filled_by((length - 1) / period, at => entry + (at + 1) * period) + [entry + length]
+  ages = due.map(places => F64.from_decimal(places, -decimals))
+
+  expect_read_at(ages, Plan {
+    entry: :at(F64.from_decimal(entry, -decimals)),
+    end: each(:after(F64.from_decimal(length, -decimals)), :at_age(ages[ages.size - 1])),
+    inspections: Inspections { period: F64.from_decimal(period, -decimals) },
+  })
+}
+
+test "a study that ends at a million or later is on paper until then" {
+  study =
+    study_of(wall_at(0.25), Plan { ..inspected(0.1), end: :after(each(1e6, 1e12, 1e6 + 0.1)) })
+  expect study.records[0].outcome == :failed_between(0.2, 0.3, 0)
+}
+
+test "any other plan's ages are added in floats" {
+  (entry, period, length) = each(
+    (1e-10, 0.1, 0.7),
+    (0.1, 0.1000000001, 0.75),
+    (0.1, 0.1, 0.7000000001),
+    (1e6 + 0.1, 0.1, 0.7),
+  )
+
+  due = List.filled_by(9, at => entry + period * F64(at + 1))
+  end = entry + length
+  ages = due.filter(age => age < end - 1e-15 * end) + [end]
+  plan = Plan { entry: :at(entry), end: :after(length), inspections: Inspections { period } }
+  expect_read_at(ages, plan)
+}
+
+test "a random age of entry isn't on paper" {
+  expect_read_at([0.1, 0.2, 0.1 + 0.2, 0.35], Plan {
+    ..inspected(0.1),
+    entry: :uniform(0.0, 1e-300),
+    end: :after(0.35),
+  })
+}
+
+// Adding in floats for dropout alone would send some away just before that inspection.
+test "dropout that begins at an inspection or at the end comes after it" (
+  entry: Places,
+  period: Places,
+  count: Count,
+) {
+  begins = F64.from_decimal(count * period, -2)
+  age = F64.from_decimal(entry + count * period, -2)
+  dropout = each(
+    Dropout { rate: 1.0, curve: wall_at(begins, rate: 1e300) },
+    Dropout { rate: 1e-100, effects: [Effect { trait: "dose", ratio: 1e300, from: begins }] },
+  )
+
+  model = Model {
+    causes: [Cause { name: "a", hazard: :constant(0.0) }],
+    traits: [Trait { name: "dose", source: :chance(1.0) }],
+  }
+
+  inspections = Inspections { period: F64.from_decimal(period, -2) }
+  plan = Plan { entry: :at(F64.from_decimal(entry, -2)), end: :after(begins), dropout, inspections }
+  cohort = model.draw(1, seed: 1)
+  expect Study(cohort, plan).records[0].outcome == :outlasted(age)
+
+  longer = Study(cohort, Plan { ..plan, end: :after(9999.0) })
+  expect longer.records[0].outcome == :dropped_out(age)
+  expect longer.chance_of_staying(0, age) == 1.0
+
+  // An effect that's never in force during the study can't be too large.
+  late = Effect { trait: "dose", ratio: 1e308, from: begins }
+  expect Study(cohort, Plan { ..plan, dropout: Dropout { effects: [late] } }) succeeds
 }
