@@ -1,9 +1,9 @@
 # Notes
 
 ## Open questions about the spec
-- With decimals, a failure that was seen exactly usually gets a lower and an upper that are one last
-  place apart, since one rounded age wouldn't contain it (rule 1). Its outcome still reads `failed_at`,
-  as in the record. Should such a row read `failed_between` instead?
+- A plan's ages are added on paper only if its entry, its period and its end all have at most 9
+  decimals. So with a period of 1/3, even the end is added in floats, and with an end at the age of pi,
+  so is each inspection. Should each sum be judged by its own terms instead?
 
 ## What must always hold
 1. Every observed interval contains the true failure time, in a rounded table too.
@@ -30,6 +30,8 @@
     place from the age in the unrounded table.
 16. No age in a rounded table is before that subject's entry in the observed table with the same decimals.
 17. If I don't ask for decimals, I get the tables with all their digits, by the same calls as ever.
+18. If a fixed age of entry, the period and the time to the end have at most 9 decimals, then the end and
+    each inspection with no jitter are at the ages that I'd get on paper, at ages under a million.
 
 ## Other rules
 - A lifetime is always over 0. One too long for a 64-bit float counts as never failing.
@@ -48,8 +50,10 @@
   hidden nor measured from birth to the last age in its outcome, with its exact ages of change.
   Stopping it at the failure would give away its place in the interval.
 - A measured trait is read at entry, and at each inspection that's made and finds the subject present
-  and working. A reading includes a change at that very age, as floats compare: the third inspection
-  of a period of 0.3 comes just before a change at 0.9.
+  and working. A reading includes a change at that very age.
+- Only `:at` is a fixed age of entry, and not a `:uniform` whose ends are equal.
+- Dropout keeps its order among the ages on paper. If its risk begins at the time of an inspection or
+  of the end, every subject is still there for that.
 - Traits that scale a risk by more than exp(705) or less than exp(-705), before that cause would have
   struck, are refused. So are more than 2^53 inspections of one subject.
 - Effects that scale dropout beyond those limits are refused for any subject that enters, from its

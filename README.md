@@ -83,6 +83,10 @@ can observe one cohort by any number of plans.
 | `measured` | names of traits that are only read at inspections | none |
 | `replicate` | another number gives other entries, dropouts and inspections | 0 |
 
+**Ages are added as on paper** if entry is `:at` an age, and that, the end and any period all have at most
+9 decimals. So with a period of 0.1, the third inspection is at 0.3. That goes for the study's end and
+for inspections with no jitter, at ages under a million. All other ages are added in floats.
+
 Each record has an `id`, an `entry` age, `traits`, and one of these as its `outcome`:
 
 | Outcome | The true lifetime T | Unfinished |
@@ -175,9 +179,8 @@ The rows and the other cells stay as they are, even where two changes come to ha
 lifetime. An age moves by less than one in its last place, and not at all if it needs no more decimals.
 - A `failed_at` row keeps its outcome, but a failure at 4.567 has a `lower` of 4.56 and an `upper` of
   4.57. Read it as that interval. The two are only equal if the age needed no rounding.
-- An age that's off by a float's error is rounded the same way. With a period of 0.1, the third
-  inspection is at 0.30000000000000004, so as an `upper` with one decimal it's 0.4. To avoid that, use a
-  period that floats hold exactly, such as 0.25 or 7, and a whole number for the age of entry.
+- An age that's off by a float's error is rounded the same way, so an `upper` of 0.30000000000000004 with
+  one decimal is 0.4. Ages that are added on paper have no such error.
 
 ## Mistakes, seeds and speed
 A number's range is in its type, so a negative rate doesn't compile, or panics if it's computed. Check
@@ -216,7 +219,8 @@ Proved, of every cohort and study that's returned:
   own age, which is after entry and no later than `lower()`. That those are the inspections' ages, and
   that no reading is lost, is only tested.
 - The chance of staying is refused for just the ids that have no record, and is 1 up to entry.
-- A fixed entry age and the study's end are as the plan says.
+- A fixed entry age and the study's end are as the plan says, with a sum on paper rounded to 9 decimals.
+  Which plans are on paper, and that rounding gives the exact sum, is only tested.
 - Tuning changes nothing in a plan but its dropout rate, and all of the above holds of a tuned study.
 
 It's also proved that `Study(cohort, plan)` refuses a plan if:
@@ -246,6 +250,7 @@ Only tested:
 - That random ages of entry, dropout and inspection follow the plan, that an interval is between
   neighboring inspections, and that a dropout is last seen at its last inspection. A likelihood analysis
   of a masked study is tested to peak near the true parameters.
+- That the ages on paper are those that adding in whole numbers gives.
 - That a failure which an inspection finds is reported, even if the subject would have dropped out later.
 - That the chance of staying follows the rate, the curve and the effects, by comparing it with numerical
   integration. That each subject drops out just where that chance falls to its own random number, and

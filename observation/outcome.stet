@@ -74,7 +74,7 @@ pub fn inspect(failure: Failure?, window: Window, inspections: Inspections, seed
     gives_true_reason(result, window) and result is not :failed_at(_, _)
   }
 
-  schedule = Schedule(inspections, window.entry, window.end, seed)
+  schedule = Schedule(inspections, window.timeline(), window.end, seed)
   if failure is some(f) and f.age <= window.end and f.age <= window.dropout {
     (before, after) = schedule.around(f.age)
 

@@ -2,8 +2,8 @@
 
 import ../common/numbers { NonNegative, Positive, Probability, forever }
 import ../common/problem { Problem }
-import ../common/search { first_age }
 import ../common/seeds { Seed }
+import ../common/timeline { Timeline, fits_on_paper }
 import ../truth/cause { Cause, Effect, Risk }
 import ../truth/hazard { Hazard }
 import ../truth/stretch { Stretch }
@@ -38,8 +38,12 @@ pub data Dropout {
 }
 
 // One subject's ages at entry, at the study's end, and at dropout, which may be later than the end.
-pub data Window { entry: F64, end: F64, dropout: F64 }
+pub data Window { entry: F64, end: F64, dropout: F64, is_on_paper: Bool = false }
   where 0.0 <= entry <= end < forever and entry <= dropout
+
+internal fn Window.timeline(self) -> Timeline {
+  Timeline { start: @entry, is_on_paper: @is_on_paper }
+}
 
 // Each subject's seed is a child of one of these, so that changing one part of a plan leaves the
 // others' draws alone.
@@ -59,9 +63,22 @@ internal fn Plan.validate(self) fails Problem {
 
   (earliest, latest) = @entry.range()
   if earliest > latest { fail :empty_range("entry ages") }
-  if @end_age(latest) < latest { fail :ends_before_entry }
-  if @end_age(latest) == forever { fail :too_large("the age at the study's end") }
+  end = @end_age(Timeline { start: latest })
+  if end < latest { fail :ends_before_entry }
+  if end == forever { fail :too_large("the age at the study's end") }
   if @inspections is some(inspections) { inspections.validate() }
+}
+
+// Whether the plan's ages are added as on paper.
+internal fn Plan.is_on_paper(self) -> Bool {
+  end = match @end {
+    :after(number) | :at_age(number) => number
+  }
+
+  @entry is :at(entry)
+    and fits_on_paper(entry)
+    and fits_on_paper(end)
+    and fits_on_paper(@inspections?.period else 0.0)
 }
 
 // Checks the effects, and matches them with their traits. The result leaves out the rate.
@@ -75,19 +92,29 @@ internal fn Plan.window(
   self,
   seeds: PlanSeeds,
   id: Size,
-  entry: F64,
+  timeline: Timeline,
   stretches: [Stretch],
 ) -> Window {
-  claim identical(result.entry, entry)
+  claim identical(result.entry, timeline.start)
   claim match @end {
-    :after(time) => result.end == result.entry + time
+    :after(time) => result.end
+      == if timeline.is_on_paper and result.entry + time < 1e6 {
+        (result.entry + time).round_to(9)
+      } else {
+        result.entry + time
+      }
     :at_age(age) => result.end == age
   }
 
   claim if @dropout.rate == 0.0 { result.dropout == forever }
 
   stay = @dropout.stay(stretches, seeds.dropout.child(id).tolerance())
-  Window { entry, end: @end_age(entry), dropout: entry + stay }
+  Window {
+    entry: timeline.start,
+    end: @end_age(timeline),
+    dropout: timeline.age_after(stay),
+    is_on_paper: timeline.is_on_paper,
+  }
 }
 
 internal fn Plan.entry_age(self, seeds: PlanSeeds, id: Size) -> F64 {
@@ -110,10 +137,11 @@ internal fn Plan.rate_limit(
   self,
   seeds: PlanSeeds,
   id: Size,
+  timeline: Timeline,
   stretches: [Stretch],
   age: F64,
 ) -> F64 {
-  time = time_before(age, @entry_age(seeds, id))
+  time = timeline.time_before(age)
   tolerance = seeds.dropout.child(id).tolerance()
 
   // The risk is in proportion to the rate. At a rate of 1, large effects may make it overflow.
@@ -126,16 +154,18 @@ internal fn Plan.rate_limit(
   0.0
 }
 
-// Returns the chance that a subject with this entry age hasn't dropped out before this age.
+// Returns the chance that a subject with this timeline hasn't dropped out before this age.
 internal fn Plan.chance_of_staying(
   self,
-  entry: F64,
+  timeline: Timeline,
   stretches: [Stretch],
   age: F64,
 ) -> Probability {
-  last_age = min(age, @end_age(entry))
-  if last_age <= entry or @dropout.rate == 0.0 { return 1.0 }
-  (-@dropout.risk_by(stretches, time_before(last_age, entry), @dropout.rate)).exp()
+  claim if age <= timeline.start { result == 1.0 }
+
+  last_age = min(age, @end_age(timeline))
+  if last_age <= timeline.start or @dropout.rate == 0.0 { return 1.0 }
+  (-@dropout.risk_by(stretches, timeline.time_before(last_age), @dropout.rate)).exp()
 }
 
 // Entry ages are in order, the study ends at a finite age that's no earlier than any of them, and
@@ -170,9 +200,9 @@ fn Entry.range(self) -> (F64, F64) {
   }
 }
 
-internal fn Plan.end_age(self, entry: F64) -> F64 {
+internal fn Plan.end_age(self, timeline: Timeline) -> F64 {
   match @end {
-    :after(time) => entry + time
+    :after(time) => timeline.due_after(time)
     :at_age(age) => age
   }
 }
@@ -206,10 +236,4 @@ fn Dropout.risk_by(self, stretches: [Stretch], time: F64, rate: F64) -> F64 {
   }
 
   risk
-}
-
-// Returns the longest stay that ends before this age, rounding as `window` does. `age - entry` may
-// be a little over that, and so take in some risk from a curve that only begins there.
-fn time_before(age: F64, entry: F64) -> F64 {
-  first_age(0.0, age, stay => entry + stay >= age).nextafter(0.0)
 }

@@ -4,6 +4,7 @@
 import ../common/numbers { BelowOne, NonNegative, Positive }
 import ../common/problem { Problem }
 import ../common/seeds { Seed }
+import ../common/timeline { Timeline }
 
 // Inspections are due every `period` from entry. One at entry and one at the study's end are always
 // made, and on time.
@@ -20,7 +21,7 @@ pub data Inspections {
 // made, so a search only looks at a few blocks, even if nearly all are missed.
 pub type Schedule {
   inspections: Inspections,
-  entry: F64,
+  timeline: Timeline,
   end: F64,
   closing: Size,
   block_size: Size where it > 0,
@@ -35,23 +36,23 @@ internal fn Inspections.validate(self) fails Problem {
   if @jitter / @period > 0.5 { fail :too_much_jitter }
 }
 
-pub fn Schedule.new(inspections: Inspections, entry: F64, end: F64, seed: Seed) -> Schedule
+pub fn Schedule.new(inspections: Inspections, timeline: Timeline, end: F64, seed: Seed) -> Schedule
     fails Problem {
-  periods = ((end - entry) / inspections.period).ceil().to_int(0, max_inspections)
+  periods = ((end - timeline.start) / inspections.period).ceil().to_int(0, max_inspections)
     else fail :too_large("the number of inspections")
 
   block_size = (1.0 / (1.0 - inspections.missed)).ceil().to_int(1, max_inspections)
     else panic("a float under 1 is at least 2^-53 under it")
 
   // Number `periods` is due at or after the end, but may come early.
-  Schedule { inspections, entry, end, closing: periods + 1, block_size, seed }
+  Schedule { inspections, timeline, end, closing: periods + 1, block_size, seed }
 }
 
 // Returns the ages of the last inspection that's made before this age, and of the next one. The age
 // is from the subject's entry to its end, and at entry the first result is the entry itself.
 pub fn Schedule.around(self, age: F64) -> (F64, F64) {
-  claim if @entry <= age <= @end { @entry <= result.0 <= age <= result.1 <= @end }
-  claim if @entry < age { result.0 < age }
+  claim if @timeline.start <= age <= @end { @timeline.start <= result.0 <= age <= result.1 <= @end }
+  claim if @timeline.start < age { result.0 < age }
 
   var before = 0, after = Int(@closing)
   while after - before > 1 {
@@ -67,10 +68,12 @@ pub fn Schedule.around(self, age: F64) -> (F64, F64) {
 // These two test each age, so that the claims above hold however the ages are rounded.
 fn Schedule.last_made(self, number: Int, age: F64) -> F64 {
   for block in reverse 0..=number / @block_size {
-    if @made_in(block).last_where(made => @entry <= made < age) is some(made) { return made }
+    if @made_in(block).last_where(made => @timeline.start <= made < age) is some(made) {
+      return made
+    }
   }
 
-  @entry
+  @timeline.start
 }
 
 fn Schedule.next_made(self, number: Int, age: F64) -> F64 {
@@ -99,11 +102,21 @@ fn Schedule.made_in(self, block: Int) -> List<F64> {
   ages
 }
 
-// One that would come after the end, or only misses it by rounding, is the closing one.
+// One that would come after the end is the closing one.
 fn Schedule.age_of(self, number: Int) -> F64 {
   Inspections { period, jitter, .. } = @inspections
-  shift = jitter / period * (2.0 * @seed.child(2 * number).uniform() - 1.0)
-  age = @entry + period * (F64(number) + shift)
-  rounding = min(4.0 * F64.epsilon() * @end, period / 2.0)
-  if age < @end - rounding { age } else { @end }
+  age = if jitter == 0.0 {
+    @timeline.due_after(period * F64(number))
+  } else {
+    shift = jitter / period * (2.0 * @seed.child(2 * number).uniform() - 1.0)
+    @timeline.start + period * (F64(number) + shift)
+  }
+
+  if age < @end - @rounding_at(age) { age } else { @end }
+}
+
+// An inspection that only misses the end by this much is taken to be at the end.
+fn Schedule.rounding_at(self, age: F64) -> F64 {
+  if @timeline.is_exact_at(age) { return 0.0 }
+  min(4.0 * F64.epsilon() * @end, @inspections.period / 2.0)
 }

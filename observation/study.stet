@@ -2,6 +2,7 @@
 
 import ../common/numbers { Probability }
 import ../common/problem { Problem }
+import ../common/timeline { Timeline }
 import ../truth/cohort { Cohort, Subject }
 import ../truth/stretch { Stretch }
 import ../truth/traits { History }
@@ -25,6 +26,7 @@ pub type Study {
   // How the true traits scale each record's risk of dropout. It's private, since it's truth. It's
   // empty if dropout has no effects, so that such a study doesn't pay for it.
   stretches: List<List<Stretch>>,
+  is_on_paper: Bool,
 }
   claim @stretches.size == if @plan.dropout.effects.is_empty() { 0 } else { @records.size }
   claim every at in 1..@records.size { @records[at - 1].id < @records[at].id }
@@ -108,6 +110,7 @@ pub fn Study.new(cohort: Cohort, plan: Plan) -> Study fails Problem {
   sights = sights_of(plan, cohort.trait_names)
   risk = plan.dropout.risk(cohort.trait_names)
   seeds = plan.seeds(cohort.seed)
+  is_on_paper = plan.is_on_paper()
 
   var records = List<Record>(), stretches = List<List<Stretch>>(), left_out: Size = 0
   for id, subject in cohort.subjects {
@@ -120,8 +123,9 @@ pub fn Study.new(cohort: Cohort, plan: Plan) -> Study fails Problem {
       continue
     }
 
-    own_stretches = risk.stretches(subject.traits, entry, plan.end_age(entry))
-    window = plan.window(seeds, id, entry, own_stretches)
+    timeline = Timeline { start: entry, is_on_paper }
+    own_stretches = risk.stretches(subject.traits, timeline, plan.end_age(timeline))
+    window = plan.window(seeds, id, timeline, own_stretches)
     records.push(follow(subject, id, window, plan.inspections, sights, seeds))
     if not plan.dropout.effects.is_empty() { stretches.push(own_stretches) }
   }
@@ -133,6 +137,7 @@ pub fn Study.new(cohort: Cohort, plan: Plan) -> Study fails Problem {
     records,
     left_out,
     stretches,
+    is_on_paper,
   }
 }
 
@@ -172,7 +177,7 @@ inline fn follow(
 
   var schedule: Schedule? = none
   if inspections is some(visits) and sights.any(sight => sight.is_measured) {
-    schedule = Schedule(visits, window.entry, window.end, seeds.inspections.child(id))
+    schedule = Schedule(visits, window.timeline(), window.end, seeds.inspections.child(id))
   }
 
   traits = seen_traits(subject.traits, sights, schedule, window.entry, outcome)
@@ -205,7 +210,15 @@ pub fn Study.tuned(cohort: Cohort, plan: Plan, unfinished_share: Probability) ->
   var limits = List<F64>()
   for at, record in full.records {
     if record.outcome.is_unfinished() { continue }
-    limits.push(plan.rate_limit(seeds, record.id, full.stretches_of(at), record.outcome.upper()))
+    limits.push(
+      plan.rate_limit(
+        seeds,
+        record.id,
+        full.timeline_of(at),
+        full.stretches_of(at),
+        record.outcome.upper(),
+      )
+    )
   }
 
   rate = rate_for(unfinished_share, full.records.size, limits)
@@ -241,7 +254,11 @@ pub fn Study.chance_of_staying(self, id: Int, age: F64) -> Probability fails Pro
 
   at = @records.partition_point(record => record.id < id)
   if at == @records.size or @records[at].id != id { fail :no_record(id) }
-  @plan.chance_of_staying(@records[at].entry, @stretches_of(at), age)
+  @plan.chance_of_staying(@timeline_of(at), @stretches_of(at), age)
+}
+
+fn Study.timeline_of(self, at: Int) -> Timeline {
+  Timeline { start: @records[at].entry, is_on_paper: @is_on_paper }
 }
 
 fn Study.stretches_of(self, at: Int) -> [Stretch] {
@@ -254,15 +271,15 @@ spec fn suits(plan: Plan, trait_names: [Text]) -> Bool {
 
 spec fn window_of(cohort: Cohort, plan: Plan, id: Size) -> Window {
   seeds = plan.seeds(cohort.seed)
-  entry = plan.entry_age(seeds, id)
+  timeline = Timeline { start: plan.entry_age(seeds, id), is_on_paper: plan.is_on_paper() }
 
   // The claims only ask about studies that weren't refused.
   stretches = plan.dropout.risk(cohort.trait_names)
-      .stretches(cohort.subjects[id].traits, entry, plan.end_age(entry)) catch _ {
+      .stretches(cohort.subjects[id].traits, timeline, plan.end_age(timeline)) catch _ {
     []
   }
 
-  plan.window(seeds, id, entry, stretches)
+  plan.window(seeds, id, timeline, stretches)
 }
 
 spec fn enters(cohort: Cohort, plan: Plan, id: Int) -> Bool {

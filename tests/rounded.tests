@@ -79,7 +79,11 @@ test "an interval keeps a lifetime that rounding to the nearest would leave out"
 test "an inspection that's a float past a round age is rounded up, as a lifetime may be there" {
   model = one_subject(sudden_at(0.3, rate: 1e300))
   expect model.draw(1, seed: 0).subjects[0].lifetime() == 0.30000000000000004
-  study = study_of(model, Plan { end: :at_age(1.0), inspections: Inspections { period: 0.1 } })
+  plan = Plan { end: :at_age(1.0), inspections: Inspections { period: 0.1 } }
+  expect row_of(study_of(model, plan), 1) == "0,0.0,0.3,0.4,failed_between,wear,0.123456"
+
+  // This plan's ages aren't added on paper.
+  study = study_of(model, Plan { ..plan, end: :at_age(2.0 / 3.0) })
   expect row_of(study, 1) == "0,0.0,0.2,0.4,failed_between,wear,0.123456"
 }
 

@@ -2,6 +2,7 @@
 
 import ../common/numbers { NonNegative, Positive, forever }
 import ../common/problem { Problem }
+import ../common/timeline { Timeline }
 import ./hazard { Hazard }
 import ./stretch { Stretch }
 import ./traits { History }
@@ -48,16 +49,17 @@ pub fn Risk.strike_age(self, traits: [History], tolerance: F64) -> F64 fails Pro
   forever
 }
 
-// Returns the stretches from one age to another, for a risk whose clock starts at the first. There
-// are none if it has no effects.
-pub fn Risk.stretches(self, traits: [History], start: F64, end: F64) -> List<Stretch>
+// Returns the stretches up to an age, for a risk whose clock starts with this timeline. There are
+// none if it has no effects.
+pub fn Risk.stretches(self, traits: [History], timeline: Timeline, end: F64) -> List<Stretch>
     fails Problem {
   if @terms.is_empty() { return [] }
 
   // Each clock keeps its own place, since going from one to the other and back could round across
   // a change. `age` is that of the last change in a trait.
+  start = timeline.start
   var stretches = List<Stretch>(), from = 0.0, age = start
-  while age < end and start + from < end {
+  while age < end and timeline.age_after(from) < end {
     change = @next_change(traits, age)
     until = min(@next_bound(from), change - start)
     if from < until {
