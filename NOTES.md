@@ -41,7 +41,8 @@
 - A failure isn't seen if the subject drops out before the next inspection. The record ends at the
   last inspection that the subject passed, and counts as unfinished.
 - A subject that drops out before its first inspection stays in the table, last seen at entry.
-- An inspection that's due at the study's end, but for rounding, is the closing one.
+- An inspection that's due at the study's end, or in floats only misses it by rounding, is the closing
+  one. It's made once and on time, whatever the jitter. One that's due after the end may come before it.
 - Effects of one trait whose ages overlap multiply. An effect holds from `from` up to, but not at,
   `until`.
 - A dropout effect's `from` and `until` count time since entry. It uses the trait's true value at the

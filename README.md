@@ -78,7 +78,7 @@ can observe one cohort by any number of plans.
 | `entry` | `:at(age)` or `:uniform(low, high)` | birth |
 | `end` | `:after(time)` from entry, or `:at_age(age)` | required |
 | `dropout` | `Dropout { rate, curve, effects }`: the risk is rate × curve × each effect in force, by time since entry | a rate of 0, on a flat curve, with no effects |
-| `inspections` | `Inspections { period, jitter, missed }`: each is up to `jitter` early or late, and skipped with the chance `missed`. There's always one at entry and one at the end | none, so failures are seen exactly |
+| `inspections` | `Inspections { period, jitter, missed }`: each is up to `jitter` early or late, and skipped with the chance `missed`. There's always one at entry and one at the end, on time. One that's due at the end is that one | none, so failures are seen exactly |
 | `hidden` | names of traits that the study has nothing of | none |
 | `measured` | names of traits that are only read at inspections | none |
 | `replicate` | another number gives other entries, dropouts and inspections | 0 |

@@ -44,8 +44,14 @@ pub fn Schedule.new(inspections: Inspections, timeline: Timeline, end: F64, seed
   block_size = (1.0 / (1.0 - inspections.missed)).ceil().to_int(1, max_inspections)
     else panic("a float under 1 is at least 2^-53 under it")
 
-  // Number `periods` is due at or after the end, but may come early.
-  Schedule { inspections, timeline, end, closing: periods + 1, block_size, seed }
+  // Number `periods` is due after the end but may come early, unless it's the closing one. If the
+  // division was rounded up past a whole number, the one before it is.
+  var schedule = Schedule { inspections, timeline, end, closing: periods + 1, block_size, seed }
+  for number in max(periods - 1, 1)..=periods {
+    if schedule.is_due_at_end(number) { schedule.closing = number }
+  }
+
+  schedule
 }
 
 // Returns the ages of the last inspection that's made before this age, and of the next one. The age
@@ -113,6 +119,11 @@ fn Schedule.age_of(self, number: Int) -> F64 {
   }
 
   if age < @end - @rounding_at(age) { age } else { @end }
+}
+
+fn Schedule.is_due_at_end(self, number: Int) -> Bool {
+  due = @timeline.due_after(@inspections.period * F64(number))
+  (due - @end).abs() <= @rounding_at(due)
 }
 
 // An inspection that only misses the end by this much is taken to be at the end.

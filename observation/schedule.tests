@@ -176,10 +176,11 @@ test "even the shortest period isn't taken for rounding" {
     == (end - 1.0, end)
 }
 
-test "an inspection that's due at the end may come early" {
+test "an inspection that's due just after the end may come early" {
   inspections = Inspections { period: 1.0, jitter: 0.4 }
+  end = 3.0 - 1e-12
   befores =
-    List.filled_by(2000, seed => Schedule(inspections, from(0.0), 3.0, Seed(seed)).around(3.0).0)
+    List.filled_by(2000, seed => Schedule(inspections, from(0.0), end, Seed(seed)).around(end).0)
   expect is_share_near(befores.count(age => age > 2.5), 2000, 0.5)
 }
 
