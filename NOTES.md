@@ -32,6 +32,7 @@
 17. If I don't ask for decimals, I get the tables with all their digits, by the same calls as ever.
 18. If a fixed age of entry, the period and the time to the end have at most 9 decimals, then the end and
     each inspection with no jitter are at the ages that I'd get on paper, at ages under a million.
+19. Raising a risk never makes a life longer, rounding aside.
 
 ## Other rules
 - A lifetime is always over 0. One too long for a 64-bit float counts as never failing.

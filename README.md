@@ -68,6 +68,8 @@ ages and chances that come from it may be wrong, and it isn't refused. For examp
 
 `Effect { trait, ratio }` multiplies a cause's hazard by `ratio` for each unit of the trait's current
 value. Add `from` or `until` to limit it to some ages, and list several for an effect that changes.
+An effect counts however short it is, down to the gap between two neighboring floats, which is about
+2e-16 of the age. Any shorter, and its `from` and `until` are the same number, so it does nothing.
 
 ## What's observed
 `Study(cohort, plan)` returns `records` for those who entered, and counts the rest in `left_out`. You
@@ -247,6 +249,7 @@ Only tested:
 - That lifetimes, causes and traits follow the model. The tests compare them with numerical
   integration and with known distributions, and try the curves in very large and small units of time,
   and with effects that scale a faded curve back up.
+- That a short effect adds just its share of risk, and so lengthens no life.
 - That random ages of entry, dropout and inspection follow the plan, that an interval is between
   neighboring inspections, and that a dropout is last seen at its last inspection. A likelihood analysis
   of a masked study is tested to peak near the true parameters.

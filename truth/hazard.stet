@@ -61,18 +61,31 @@ pub fn Hazard.age_at(self, risk: F64) -> F64 {
   }
 }
 
-// Returns the area under the curve between two ages. Once a curve has faded, that's lost in the
-// rounding of its area from birth, and yet an effect may scale it up again. So the curves that can
-// fade are measured from `from`.
+// Returns the area under the curve between two ages. If they're close, or the curve has faded, that
+// would be lost in the rounding of its area from birth, and yet an effect may scale it up again.
 internal fn Hazard.accumulated_between(self, from: F64, until: F64) -> F64 {
   match self {
+    :constant(rate) => product(rate, until - from)
+    :weibull(shape, scale) => @area_gained(from, until, scale, x => shape * (shape * x).exp())
+    :log_logistic(shape, median) =>
+      @area_gained(from, until, median, x => shape / (1.0 + (-shape * x).exp()))
+    :log_normal(median, sigma) =>
+      @area_gained(from, until, median, x => normal_rate(x / sigma) / sigma)
     :gompertz(rate, growth) => product((growth * from).exp(), rate * grown(growth, until - from))
     :steps(points) => area_under(points, from, until, is_sloped: false)
     :lines(points) => area_under(points, from, until, is_sloped: true)
     :sum(parts) => math.sum_of(parts, part => part.accumulated_between(from, until))
-    :constant(_) | :weibull(_, _) | :log_logistic(_, _) | :log_normal(_, _) =>
-      @accumulated(until) - @accumulated(from)
   }
+}
+
+// Subtracts one area from birth from the other, unless too few digits would be left. Then the curve
+// is nearly straight, and its `slope` is used: the area for each unit of ln(age / center).
+fn Hazard.area_gained(self, from: F64, until: F64, center: F64, slope: fn(F64) -> F64) -> F64 {
+  (before, through) = (@accumulated(from), @accumulated(until))
+  if before <= 0.99999 * through { return through - before }
+
+  width = ((until - from) / from).log1p()
+  product(width, slope((from / center).ln() + width / 2.0))
 }
 
 // The inverse of `accumulated_between`, for a risk that's over 0.
@@ -148,10 +161,18 @@ fn normal_risk(z: F64) -> F64 {
   if z < 35.0 { return -tail.ln() }
 
   // The tail soon underflows, so this uses its asymptotic series (Abramowitz and Stegun 26.2.12).
+  z * z / 2.0 + (z * math.tau.sqrt()).ln() - tail_correction(z).log1p()
+}
+
+// The derivative of `normal_risk`.
+fn normal_rate(z: F64) -> F64 {
+  if z >= 35.0 { return z / (1.0 + tail_correction(z)) }
+  (normal_risk(z) - z * z / 2.0).exp() / math.tau.sqrt()
+}
+
+fn tail_correction(z: F64) -> F64 {
   w = 1.0 / (z * z)
-  z * z / 2.0
-    + (z * math.tau.sqrt()).ln()
-    - (w * (-1.0 + w * (3.0 + w * (-15.0 + w * 105.0)))).log1p()
+  w * (-1.0 + w * (3.0 + w * (-15.0 + w * 105.0)))
 }
 
 // Zero times infinity is zero here, and not NaN, as a rate of zero adds no risk in any time.

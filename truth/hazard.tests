@@ -132,6 +132,7 @@ test "points must start at birth and be in order" {
 
 test "the log-normal's far tail goes on smoothly" {
   expect normal_risk(35.0).is_near(normal_risk(F64(35).nextafter(0.0)), 1e-11)
+  expect normal_rate(35.0).is_near(normal_rate(F64(35).nextafter(0.0)), 1e-10)
   expect normal_risk(40.0).is_near(804.608442013754, 1e-9)
   expect normal_risk(-10.0).is_near(7.619853024160527e-24, 1e-36)
 }

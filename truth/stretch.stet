@@ -11,8 +11,7 @@ pub fn Stretch.times(self, rate: F64) -> Stretch { Stretch { ..self, scale: @sca
 
 // Returns the risk that this stretch has added by a time that's after its start.
 pub fn Stretch.risk_by(self, hazard: Hazard, time: F64) -> F64 {
-  // A very short stretch's area may round to under zero, and a large scale would magnify that.
-  product(@scale, max(hazard.accumulated_between(@from, min(time, @until)), 0.0))
+  product(@scale, hazard.accumulated_between(@from, min(time, @until)))
 }
 
 // Returns when the tolerance that's `left` runs out. If it outlasts this stretch, this takes the
