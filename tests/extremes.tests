@@ -77,3 +77,10 @@ test "a short effect adds just its share of risk, to a cause or to dropout" (
   study = Study(drawn(:constant(0.0), []), Plan { end: :after(9.0), dropout })
   expect study.chance_of_staying(0, 6.0).is_near((-hazard.accumulated(6.0) - 0.5).exp(), 1e-9)
 }
+
+test "a steep curve that's scaled far down strikes where it should" {
+  hazard = Hazard.gompertz(rate: 1e-10, growth: 1.0)
+  effect = Effect { trait: "dose", ratio: 1.0.exp() }
+  expect_lives(drawn(hazard, [effect], dose: -680.0), [701.582377, 703.365303, 703.621311])
+  expect_lives(drawn(hazard, [effect], dose: -690.0), [711.582377, 713.365303, 713.621311])
+}
