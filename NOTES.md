@@ -33,6 +33,7 @@
 18. If a fixed age of entry, the period and the time to the end have at most 9 decimals, then the end and
     each inspection with no jitter are at the ages that I'd get on paper, at ages under a million.
 19. Raising a risk never makes a life longer, rounding aside.
+20. A curve that overflows never gives me a wrong lifetime or dropout without telling me.
 
 ## Other rules
 - A lifetime is always over 0. One too long for a 64-bit float counts as never failing.

@@ -55,9 +55,9 @@ Use any unit of time, as long as it's the same throughout.
 Points start at age 0. `hazard.accumulated(t)` is the true cumulative hazard, to compare your estimate
 with, and `hazard.age_at(risk)` is its inverse.
 
-**A curve's formula mustn't overflow.** If it passes about 1e308 on the way to a risk that matters, the
-ages and chances that come from it may be wrong, and it isn't refused. For example, `:gompertz(1e-10,
-1.0)` scaled by exp(-700) never strikes, where it should at about 723. That goes for dropout too.
+A curve's formula may go beyond what a float can hold on the way to a risk that matters, and the answer is
+still right. For example, `:gompertz(1e-10, 1.0)` scaled by exp(-700) strikes at about 723. That goes for
+dropout too.
 
 | A trait's `source` | Each subject's value |
 |-|-|
@@ -249,6 +249,8 @@ Only tested:
 - That lifetimes, causes and traits follow the model. The tests compare them with numerical
   integration and with known distributions, and try the curves in very large and small units of time,
   and with effects that scale a faded curve back up.
+- That curves whose formulas overflow or underflow give the right lifetimes, dropouts and chances of
+  staying, by comparing them with the same formulas in logarithms.
 - That a short effect adds just its share of risk, and so lengthens no life.
 - That random ages of entry, dropout and inspection follow the plan, that an interval is between
   neighboring inspections, and that a dropout is last seen at its last inspection. A likelihood analysis

@@ -23,6 +23,7 @@ import ./observation/study
 import ./truth/cause
 import ./truth/cohort
 import ./truth/hazard
+import ./truth/points
 import ./truth/traits
 
 // Ranges of numbers. To check one that comes from outside, write `Positive.of(x)`.
@@ -40,8 +41,8 @@ pub type Model = cohort.Model
 pub type Cause = cause.Cause
 pub type Effect = cause.Effect
 pub type Hazard = hazard.Hazard
-pub type Point = hazard.Point
-pub type Points = hazard.Points
+pub type Point = points.Point
+pub type Points = points.Points
 pub type Trait = traits.Trait
 pub type Source = traits.Source
 pub type History = traits.History

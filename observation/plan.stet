@@ -4,9 +4,10 @@ import ../common/numbers { NonNegative, Positive, Probability, forever }
 import ../common/problem { Problem }
 import ../common/seeds { Seed }
 import ../common/timeline { Timeline, fits_on_paper }
+import ../common/wide { Wide }
 import ../truth/cause { Cause, Effect, Risk }
 import ../truth/hazard { Hazard }
-import ../truth/stretch { Stretch }
+import ../truth/stretch { Stretch, risk_by, strike_time }
 import ./schedule { Inspections }
 
 pub data Plan {
@@ -108,7 +109,13 @@ internal fn Plan.window(
 
   claim if @dropout.rate == 0.0 { result.dropout == forever }
 
-  stay = @dropout.stay(stretches, seeds.dropout.child(id).tolerance())
+  tolerance = seeds.dropout.child(id).tolerance()
+  stay = if @dropout.rate == 0.0 {
+    forever
+  } else {
+    strike_time(@dropout.curve, stretches, @dropout.rate, tolerance)
+  }
+
   Window {
     entry: timeline.start,
     end: @end_age(timeline),
@@ -143,15 +150,8 @@ internal fn Plan.rate_limit(
 ) -> F64 {
   time = timeline.time_before(age)
   tolerance = seeds.dropout.child(id).tolerance()
-
-  // The risk is in proportion to the rate. At a rate of 1, large effects may make it overflow.
-  for rate in [1.0, F64.epsilon()] {
-    risk = @dropout.risk_by(stretches, time, rate)
-    if risk == 0.0 { return forever }
-    if risk < forever { return tolerance / risk * rate }
-  }
-
-  0.0
+  risk = risk_by(@dropout.curve, stretches, time)
+  if risk.is_zero() { forever } else { Wide(tolerance).over(risk).float() }
 }
 
 // Returns the chance that a subject with this timeline hasn't dropped out before this age.
@@ -165,7 +165,9 @@ internal fn Plan.chance_of_staying(
 
   last_age = min(age, @end_age(timeline))
   if last_age <= timeline.start or @dropout.rate == 0.0 { return 1.0 }
-  (-@dropout.risk_by(stretches, timeline.time_before(last_age), @dropout.rate)).exp()
+  risk =
+    risk_by(@dropout.curve, stretches, timeline.time_before(last_age)).times(Wide(@dropout.rate))
+  (-risk.float()).exp()
 }
 
 // Entry ages are in order, the study ends at a finite age that's no earlier than any of them, and
@@ -205,35 +207,4 @@ internal fn Plan.end_age(self, timeline: Timeline) -> F64 {
     :after(time) => timeline.due_after(time)
     :at_age(age) => age
   }
-}
-
-// Returns the time from entry to dropout, or infinity.
-fn Dropout.stay(self, stretches: [Stretch], tolerance: F64) -> F64 {
-  if @rate == 0.0 { return forever }
-  if stretches.is_empty() { return @curve.age_at(tolerance / @rate) }
-
-  var left = tolerance
-  for stretch in stretches {
-    // Nothing happens in a stretch that `risk_by` counts as having no risk.
-    scaled = stretch.times(@rate)
-    if scaled.risk_by(@curve, scaled.until) == 0.0 { continue }
-    if scaled.strike(@curve, edit left) is some(time) { return time }
-  }
-
-  forever
-}
-
-// Returns the risk that builds up in this time since entry, at a rate that's over 0. It's the
-// inverse of `stay`.
-fn Dropout.risk_by(self, stretches: [Stretch], time: F64, rate: F64) -> F64 {
-  if stretches.is_empty() { return rate * @curve.accumulated(time) }
-
-  var risk = 0.0
-  for stretch in stretches {
-    // Past an infinite risk, a stretch's own may be NaN.
-    if time <= stretch.from or risk == forever { break }
-    risk += stretch.times(rate).risk_by(@curve, time)
-  }
-
-  risk
 }

@@ -1,7 +1,8 @@
 import ../common/statistics { is_share_near }
 import ../truth/cause { Cause }
 import ../truth/cohort { Model }
-import ../truth/hazard { Hazard, Point }
+import ../truth/hazard { Hazard }
+import ../truth/points { Point }
 import ../truth/traits { Trait }
 import ./any_plan { versions }
 import ./plan { Dropout, Plan }

@@ -10,6 +10,7 @@ fn log_area(hazard: Hazard, age: F64) -> F64 {
   match hazard {
     :constant(rate) => rate.ln() + age.ln()
     :weibull(shape, scale) => shape * (age.ln() - scale.ln())
+    :gompertz(rate, growth) if growth * age < 1e-20 => rate.ln() + age.ln()
     :gompertz(rate, growth) =>
       rate.ln() - growth.ln() + growth * age + (-(-growth * age).expm1()).ln()
     :log_logistic(shape, median) => {
@@ -35,7 +36,7 @@ fn log_area(hazard: Hazard, age: F64) -> F64 {
     :sum(parts) => {
       logs = parts.map(part => log_area(part, age))
       top = logs.max() else panic("the sum has parts")
-      top + math.sum_of(logs, log => (log - top).exp()).ln()
+      if top.is_finite() { top + math.sum_of(logs, log => (log - top).exp()).ln() } else { top }
     }
   }
 }

@@ -19,7 +19,7 @@ pub type Risk { name: Text, hazard: Hazard, terms: List<Term> }
 
 data Term { trait: Size, log_ratio: F64, from: F64, until: F64 }
 
-// A float overflows at exp(709.8). This leaves room to divide a tolerance, which is under 37.
+// A stretch's scale is a float, which overflows at exp(709.8).
 const max_log_scale = 705.0
 
 pub fn Risk.new(cause: Cause, trait_names: [Text]) -> Risk fails Problem {
@@ -42,7 +42,7 @@ pub fn Risk.strike_age(self, traits: [History], tolerance: F64) -> F64 fails Pro
   while from < forever {
     until = min(@next_bound(from), @next_change(traits, from))
     stretch = Stretch { from, until, scale: @scale_at(traits, age: from, time: from) }
-    if stretch.strike(@hazard, edit left) is some(age) { return age }
+    if stretch.strike(@hazard, rate: 1.0, edit left) is some(age) { return age }
     from = until
   }
 

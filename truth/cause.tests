@@ -1,5 +1,5 @@
 import ../common/numbers { Finite }
-import ./hazard { Point, Points }
+import ./points { Point, Points }
 import ./traits { Change }
 
 fn risk_of(take hazard: Hazard, take effects: List<Effect>) -> Risk {

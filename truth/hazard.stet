@@ -3,6 +3,8 @@
 import math
 import ../common/numbers { Finite, NonNegative, Positive, forever }
 import ../common/search { first_age }
+import ../common/wide { Wide }
+import ./points { Points, age_with_area, area_under }
 
 // The risk of an event at each age, per unit of time, among those who haven't had it yet.
 pub type Hazard =
@@ -22,152 +24,153 @@ pub type Hazard =
   // The risks add up. A falling curve and a rising one make a bathtub.
   | sum(List<Hazard>)
 
-pub data Point { age: NonNegative, rate: NonNegative }
-
-pub type Points = List<Point>
-  where it.size > 0 and it[0].age == 0.0, "must start at age 0",
-    every i in 1..it.size { it[i - 1].age < it[i].age }, "must be in order of age"
-
 // Returns the area under the curve from birth to this age, which may be infinite. The chance of
 // getting that far without the event is exp(-area).
 pub fn Hazard.accumulated(self, age: F64) -> F64 {
   require age >= 0.0
 
-  match self {
-    :constant(rate) => product(rate, age)
-    :weibull(shape, scale) => (age / scale).pow(shape)
-    :gompertz(rate, growth) => rate * grown(growth, age)
-    :log_logistic(shape, median) => log1p_exp(shape * (age / median).ln())
-    :log_normal(median, sigma) => normal_risk((age / median).ln() / sigma)
-    :steps(points) => area_under(points, 0.0, age, is_sloped: false)
-    :lines(points) => area_under(points, 0.0, age, is_sloped: true)
-    :sum(parts) => math.sum_of(parts, part => part.accumulated(age))
-  }
+  @area_between(0.0, age).float()
 }
 
 // Returns the first age by which this much risk has accumulated, or infinity if it never does.
 pub fn Hazard.age_at(self, risk: F64) -> F64 {
   require risk >= 0.0
 
-  if risk == 0.0 { return 0.0 }
-  match self {
-    :constant(rate) => if rate == 0.0 { forever } else { risk / rate }
-    :weibull(shape, scale) => scale * risk.pow(1.0 / shape)
-    :gompertz(rate, growth) => time_to_grow(growth, risk / rate)
-    :log_logistic(shape, median) => median * (ln_expm1(risk) / shape).exp()
-    :steps(points) => age_with_area(points, 0.0, risk, is_sloped: false)
-    :lines(points) => age_with_area(points, 0.0, risk, is_sloped: true)
-    :log_normal(_, _) | :sum(_) => first_age(0.0, forever, age => @accumulated(age) >= risk)
-  }
+  @age_after(0.0, Wide(risk))
 }
 
 // Returns the area under the curve between two ages. If they're close, or the curve has faded, that
 // would be lost in the rounding of its area from birth, and yet an effect may scale it up again.
-internal fn Hazard.accumulated_between(self, from: F64, until: F64) -> F64 {
+internal fn Hazard.area_between(self, from: F64, until: F64) -> Wide {
   match self {
-    :constant(rate) => product(rate, until - from)
-    :weibull(shape, scale) => @area_gained(from, until, scale, x => shape * (shape * x).exp())
-    :log_logistic(shape, median) =>
-      @area_gained(from, until, median, x => shape / (1.0 + (-shape * x).exp()))
-    :log_normal(median, sigma) =>
-      @area_gained(from, until, median, x => normal_rate(x / sigma) / sigma)
-    :gompertz(rate, growth) => product((growth * from).exp(), rate * grown(growth, until - from))
+    :constant(rate) => Wide(rate).times(Wide(until - from))
+    :weibull(shape, scale) => area_gained(
+      from,
+      until,
+      scale,
+      area: ratio => ratio.pow(shape),
+      slope: ratio => ratio.pow(shape).times(Wide(shape)),
+    )
+    :gompertz(rate, growth) =>
+      growth_by(growth, from).times(Wide(rate)).times(grown(growth, until - from))
+    :log_logistic(shape, median) => area_gained(
+      from,
+      until,
+      median,
+      area: ratio => logistic_area(ratio.ln(), shape),
+      slope: ratio => Wide(shape).over(Wide(1.0).plus(Wide.exp(-shape * ratio.ln()))),
+    )
+    :log_normal(median, sigma) => area_gained(
+      from,
+      until,
+      median,
+      area: ratio => normal_area(ratio.ln(), sigma),
+      slope: ratio => normal_slope(ratio.ln(), sigma),
+    )
     :steps(points) => area_under(points, from, until, is_sloped: false)
     :lines(points) => area_under(points, from, until, is_sloped: true)
-    :sum(parts) => math.sum_of(parts, part => part.accumulated_between(from, until))
-  }
-}
-
-// Subtracts one area from birth from the other, unless too few digits would be left. Then the curve
-// is nearly straight, and its `slope` is used: the area for each unit of ln(age / center).
-fn Hazard.area_gained(self, from: F64, until: F64, center: F64, slope: fn(F64) -> F64) -> F64 {
-  (before, through) = (@accumulated(from), @accumulated(until))
-  if before <= 0.99999 * through { return through - before }
-
-  width = ((until - from) / from).log1p()
-  product(width, slope((from / center).ln() + width / 2.0))
-}
-
-// The inverse of `accumulated_between`, for a risk that's over 0.
-internal fn Hazard.age_after(self, from: F64, risk: F64) -> F64 {
-  match self {
-    :gompertz(rate, growth) => from + time_to_grow(growth, risk / (growth * from).exp() / rate)
-    :steps(points) => age_with_area(points, from, risk, is_sloped: false)
-    :lines(points) => age_with_area(points, from, risk, is_sloped: true)
-    :sum(_) => first_age(from, forever, age => @accumulated_between(from, age) >= risk)
-    :constant(_) | :weibull(_, _) | :log_logistic(_, _) | :log_normal(_, _) =>
-      @age_at(@accumulated(from) + risk)
-  }
-}
-
-// The part of a curve from one of its points to the next. The last piece is flat, and never ends.
-data Piece { from: F64, until: F64, first_rate: F64, last_rate: F64 }
-
-fn piece_at(points: [Point], index: Int, is_sloped: Bool) -> Piece {
-  point = points[index]
-  flat = Piece { from: point.age, until: forever, first_rate: point.rate, last_rate: point.rate }
-  next = points.get(index + 1) else return flat
-  Piece { ..flat, until: next.age, last_rate: if is_sloped { next.rate } else { point.rate } }
-}
-
-fn Piece.area_to(self, age: F64) -> F64 {
-  time = age - @from
-  if @first_rate == @last_rate { return product(@first_rate, time) }
-  time * (@first_rate + (@last_rate - @first_rate) * (time / (@until - @from) / 2.0))
-}
-
-// Cuts off any part of the piece that comes before this age.
-fn Piece.after(self, age: F64) -> Piece {
-  if age <= @from { return self }
-  rate = @first_rate + (@last_rate - @first_rate) * ((age - @from) / (@until - @from))
-  Piece { ..self, from: age, first_rate: rate }
-}
-
-fn last_passed(points: [Point], age: F64) -> Int {
-  points.partition_point(point => point.age <= age) - 1
-}
-
-fn area_under(points: [Point], from: F64, until: F64, is_sloped: Bool) -> F64 {
-  var area = 0.0
-  for index in last_passed(points, from)..points.size {
-    if points[index].age >= until { break }
-    piece = piece_at(points, index, is_sloped).after(from)
-    area += piece.area_to(min(until, piece.until))
-  }
-
-  area
-}
-
-// The inverse of `area_under`. It adds up the pieces in the same order, so that they round alike.
-fn age_with_area(points: [Point], from: F64, area: F64, is_sloped: Bool) -> F64 {
-  var before = 0.0
-  for index in last_passed(points, from)..points.size {
-    piece = piece_at(points, index, is_sloped).after(from)
-    through = before + piece.area_to(piece.until)
-    if through >= area {
-      return first_age(piece.from, piece.until, age => before + piece.area_to(age) >= area)
+    :sum(parts) => {
+      var area = Wide(0.0)
+      for part in parts { area = area.plus(part.area_between(from, until)) }
+      area
     }
+  }
+}
 
-    before = through
+// The inverse of `area_between`.
+internal fn Hazard.age_after(self, from: F64, area: Wide) -> F64 {
+  if area.is_zero() { return from }
+  match self {
+    :constant(rate) => if rate == 0.0 { forever } else { from + area.over(Wide(rate)).float() }
+    :weibull(shape, scale) => @from_birth(from, area).pow(1.0 / shape).times(Wide(scale)).float()
+    :gompertz(rate, growth) =>
+      from + time_to_grow(growth, area.over(growth_by(growth, from).times(Wide(rate))))
+    :log_logistic(shape, median) =>
+      Wide.exp(logistic_log_ratio(@from_birth(from, area), shape)).times(Wide(median)).float()
+    :log_normal(_, _) => {
+      whole = @from_birth(from, area)
+      first_age(0.0, forever, age => not @area_between(0.0, age).is_under(whole))
+    }
+    :steps(points) => age_with_area(points, from, area, is_sloped: false)
+    :lines(points) => age_with_area(points, from, area, is_sloped: true)
+    :sum(_) => first_age(from, forever, age => not @area_between(from, age).is_under(area))
+  }
+}
+
+// Adds the area before this age to one that's measured from there.
+inline fn Hazard.from_birth(self, from: F64, area: Wide) -> Wide {
+  if from == 0.0 { area } else { @area_between(0.0, from).plus(area) }
+}
+
+// This is for a curve whose area from birth depends on the ratio of the age to a center. It
+// subtracts one such area from the other, unless too few digits would be left. Then the curve is
+// nearly straight, and its `slope` is used, which is the area for each unit of ln(ratio).
+inline fn area_gained(
+  from: F64,
+  until: F64,
+  center: F64,
+  area: fn(Wide) -> Wide,
+  slope: fn(Wide) -> Wide,
+) -> Wide {
+  through = area(Wide(until).over(Wide(center)))
+  if from == 0.0 { return through }
+
+  ratio = Wide(from).over(Wide(center))
+  before = area(ratio)
+  if not through.times(Wide(0.99999)).is_under(before) { return through.minus(before) }
+
+  width = Wide(until - from).over(Wide(from)).log1p()
+  slope(ratio.times(Wide.exp(width / 2.0))).times(Wide(width))
+}
+
+// Returns ln(1 + ratio^shape).
+fn logistic_area(log_ratio: F64, shape: F64) -> Wide {
+  x = shape * log_ratio
+  if x < -40.0 { return Wide.exp(x) }
+  if x > 40.0 { return Wide(shape).times(Wide(log_ratio)) }
+  Wide(if x > 0.0 { x + (-x).exp().log1p() } else { x.exp().log1p() })
+}
+
+// The inverse of `logistic_area`.
+fn logistic_log_ratio(area: Wide, shape: F64) -> F64 {
+  x = area.float()
+  if x < 1e-20 { return area.ln() / shape }
+  if x > 40.0 { return area.over(Wide(shape)).float() }
+  (x + (-(-x).expm1()).ln()) / shape
+}
+
+// Returns `normal_risk` of log_ratio / sigma, even where that's beyond a float.
+inline fn normal_area(log_ratio: F64, sigma: F64) -> Wide {
+  z = log_ratio / sigma
+  if z < -35.0 { return Wide.exp(-normal_risk(-z)) }
+  if z > 1e100 {
+    return Wide(log_ratio).over(Wide(sigma)).pow(2.0).times(Wide(0.5))
   }
 
-  forever
+  Wide(normal_risk(z))
+}
+
+// The derivative of `normal_area`.
+fn normal_slope(log_ratio: F64, sigma: F64) -> Wide {
+  z = log_ratio / sigma
+  rate = if z < 35.0 {
+    Wide.exp(normal_risk(z) - z * z / 2.0).over(Wide(math.tau.sqrt()))
+  } else {
+    Wide(log_ratio / (1.0 + tail_correction(z))).over(Wide(sigma))
+  }
+
+  rate.over(Wide(sigma))
 }
 
 // Returns -ln of the chance that a standard normal number is over z.
 fn normal_risk(z: F64) -> F64 {
-  tail = (z.abs() / 2.0.sqrt()).erfc() / 2.0
-  if z < 0.0 { return -(-tail).log1p() }
-  if z < 35.0 { return -tail.ln() }
-
   // The tail soon underflows, so this uses its asymptotic series (Abramowitz and Stegun 26.2.12).
-  z * z / 2.0 + (z * math.tau.sqrt()).ln() - tail_correction(z).log1p()
-}
+  if z >= 35.0 {
+    return z * z / 2.0 + (z * math.tau.sqrt()).ln() - tail_correction(z).log1p()
+  }
 
-// The derivative of `normal_risk`.
-fn normal_rate(z: F64) -> F64 {
-  if z >= 35.0 { return z / (1.0 + tail_correction(z)) }
-  (normal_risk(z) - z * z / 2.0).exp() / math.tau.sqrt()
+  tail = (z.abs() / 2.0.sqrt()).erfc() / 2.0
+  if z < 0.0 { -(-tail).log1p() } else { -tail.ln() }
 }
 
 fn tail_correction(z: F64) -> F64 {
@@ -175,31 +178,25 @@ fn tail_correction(z: F64) -> F64 {
   w * (-1.0 + w * (3.0 + w * (-15.0 + w * 105.0)))
 }
 
-// Zero times infinity is zero here, and not NaN, as a rate of zero adds no risk in any time.
-internal fn product(a: F64, b: F64) -> F64 {
-  if a == 0.0 or b == 0.0 { 0.0 } else { a * b }
+// Returns exp(growth * age).
+inline fn growth_by(growth: F64, age: F64) -> Wide {
+  if age == 0.0 { Wide(1.0) } else { Wide.exp(growth * age) }
 }
 
 // Returns the integral of exp(growth * t) from 0 to this time.
-fn grown(growth: F64, time: F64) -> F64 {
-  if is_negligible(growth, time) { time } else { (growth * time).expm1() / growth }
+inline fn grown(growth: F64, time: F64) -> Wide {
+  power = growth * time
+  if growth == 0.0 or is_negligible(power) { return Wide(time) }
+  (if power > 700.0 { Wide.exp(power) } else { Wide(power.expm1().abs()) }).over(Wide(growth.abs()))
 }
 
 // The inverse of `grown`.
-fn time_to_grow(growth: F64, area: F64) -> F64 {
-  if is_negligible(growth, area) { return area }
-  if growth * area <= -1.0 { forever } else { (growth * area).log1p() / growth }
+inline fn time_to_grow(growth: F64, area: Wide) -> F64 {
+  change = area.times(Wide(growth.abs()))
+  if is_negligible(change.float()) { return area.float() }
+  if growth > 0.0 { return change.log1p() / growth }
+  if change.float() >= 1.0 { forever } else { (-change.float()).log1p() / growth }
 }
 
-// Whether exp(growth * time) rounds to 1. The product may then have lost its digits to underflow.
-fn is_negligible(growth: F64, time: F64) -> Bool {
-  growth == 0.0 or (growth * time).abs() < F64.epsilon() / 4.0
-}
-
-// Returns ln(1 + exp(x)), without overflow.
-fn log1p_exp(x: F64) -> F64 {
-  if x > 0.0 { x + (-x).exp().log1p() } else { x.exp().log1p() }
-}
-
-// Returns ln(exp(x) - 1), without overflow.
-fn ln_expm1(x: F64) -> F64 { x + (-(-x).expm1()).ln() }
+// Whether exp of this rounds to 1. It may then have lost its digits to underflow.
+fn is_negligible(power: F64) -> Bool { power.abs() < F64.epsilon() / 4.0 }

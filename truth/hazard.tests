@@ -1,3 +1,5 @@
+import ./points { Point }
+
 const drawn: Points = [
   Point { age: 0.0, rate: 0.5 },
   Point { age: 1.5, rate: 0.1 },
@@ -132,7 +134,9 @@ test "points must start at birth and be in order" {
 
 test "the log-normal's far tail goes on smoothly" {
   expect normal_risk(35.0).is_near(normal_risk(F64(35).nextafter(0.0)), 1e-11)
-  expect normal_rate(35.0).is_near(normal_rate(F64(35).nextafter(0.0)), 1e-10)
+  expect normal_slope(35.0, 1.0)
+    .float()
+    .is_near(normal_slope(F64(35).nextafter(0.0), 1.0).float(), 1e-10)
   expect normal_risk(40.0).is_near(804.608442013754, 1e-9)
   expect normal_risk(-10.0).is_near(7.619853024160527e-24, 1e-36)
 }
@@ -148,10 +152,10 @@ test "a curve that's measured from a later age has the same areas" {
   from = each(0.0, 0.5, 1.5, 2.25, 6.5)
   until = from + each(0.25, 1.5, 9.0)
   area = hazard.accumulated(until) - hazard.accumulated(from)
-  expect hazard.accumulated_between(from, until).is_near(area, 1e-12)
-  expect hazard.age_after(from, area).is_near(until, 1e-11)
+  expect hazard.area_between(from, until).float().is_near(area, 1e-12)
+  expect hazard.age_after(from, Wide(area)).is_near(until, 1e-11)
 }
 
 test "a growth that overflows, of a rate that underflows, gives no NaN" {
-  expect Hazard.gompertz(rate: 5e-324, growth: 1.0).accumulated_between(710.0, 710.25) >= 0.0
+  expect Hazard.gompertz(rate: 5e-324, growth: 1.0).area_between(710.0, 710.25).float() >= 0.0
 }

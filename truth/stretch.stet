@@ -1,33 +1,61 @@
 // A stretch of time over which a hazard has a constant scale, so that no integration is needed.
 
 import ../common/numbers { forever }
-import ./hazard { Hazard, product }
+import ../common/wide { Wide }
+import ./hazard { Hazard }
+
+const least_risk = 0.0.nextafter(forever)
 
 // The times are on the hazard's own clock.
 pub data Stretch { from: F64, until: F64, scale: F64 }
 
-// The scale may then round to zero or infinity, which the methods below allow for.
-pub fn Stretch.times(self, rate: F64) -> Stretch { Stretch { ..self, scale: @scale * rate } }
-
 // Returns the risk that this stretch has added by a time that's after its start.
-pub fn Stretch.risk_by(self, hazard: Hazard, time: F64) -> F64 {
-  product(@scale, hazard.accumulated_between(@from, min(time, @until)))
+inline fn Stretch.risk_by(self, hazard: Hazard, time: F64) -> Wide {
+  hazard.area_between(@from, min(time, @until)).times(Wide(@scale))
 }
 
-// Returns when the tolerance that's `left` runs out. If it outlasts this stretch, this takes the
-// stretch's risk off it, and returns none.
-pub inline fn Stretch.strike(self, hazard: Hazard, edit left: F64) -> F64? {
-  area = hazard.accumulated_between(@from, @until)
-
-  // Some risk is always needed, or rounding could put an event where the hazard is zero. And an
-  // infinite risk has no inverse.
-  needed = (left / @scale).clamp(0.0.nextafter(forever), F64.max_value())
-
-  // The inverse may round to just outside this stretch.
-  if needed <= area {
-    return hazard.age_after(@from, needed).clamp(@from.nextafter(forever), @until)
+// Returns when the tolerance that's `left` runs out, if the risk is multiplied by `rate` too. If it
+// outlasts this stretch, this takes the stretch's risk off it, and returns none.
+internal inline fn Stretch.strike(self, hazard: Hazard, rate: F64, edit left: F64) -> F64? {
+  // Some risk is always needed, or an event could come where the hazard is zero.
+  left = max(left, least_risk)
+  if @until < forever {
+    risk = @risk_by(hazard, @until).times(Wide(rate)).float()
+    if risk < left {
+      left -= risk
+      return none
+    }
   }
 
-  left -= product(@scale, area)
-  none
+  // The inverse may round to just outside this stretch.
+  area = Wide(left).over(Wide(@scale).times(Wide(rate)))
+  hazard.age_after(@from, area).clamp(@from.nextafter(forever), @until)
+}
+
+// Returns when the tolerance runs out, at a rate that's over 0, or infinity if it never does. Here
+// and below, a hazard with no stretches isn't scaled.
+pub fn strike_time(hazard: Hazard, stretches: [Stretch], rate: F64, tolerance: F64) -> F64 {
+  if stretches.is_empty() {
+    return hazard.age_after(0.0, Wide(tolerance).over(Wide(rate)))
+  }
+
+  var left = tolerance
+  for stretch in stretches {
+    if stretch.strike(hazard, rate, edit left) is some(time) { return time }
+  }
+
+  forever
+}
+
+// Returns the risk that builds up by this time, at a rate of 1. It's the inverse of `strike_time`.
+pub fn risk_by(hazard: Hazard, stretches: [Stretch], time: F64) -> Wide {
+  if stretches.is_empty() { return hazard.area_between(0.0, time) }
+
+  var risk = Wide(0.0)
+  for stretch in stretches {
+    if time <= stretch.from { break }
+    risk = risk.plus(stretch.risk_by(hazard, time))
+  }
+
+  risk
 }
