@@ -6,6 +6,7 @@ import ../common/seeds { Seed }
 import ../common/timeline { Timeline, fits_on_paper }
 import ../common/wide { Wide }
 import ../truth/cause { Cause, Effect, Risk }
+import ../truth/curve { Curve }
 import ../truth/hazard { Hazard }
 import ../truth/stretch { Stretch, risk_by, strike_time }
 import ./schedule { Inspections }
@@ -87,13 +88,14 @@ internal fn Dropout.risk(self, trait_names: [Text]) -> Risk fails Problem {
   Risk(Cause { name: "dropout", hazard: @curve, effects: @effects }, trait_names)
 }
 
-// The plan has to be valid. Here and below, the stretches say how the effects scale this subject's
-// risk of dropout.
+// The plan has to be valid. Here and below, the curve is dropout's, and the stretches say how the
+// effects scale it for this subject.
 internal fn Plan.window(
   self,
   seeds: PlanSeeds,
   id: Size,
   timeline: Timeline,
+  curve: Curve,
   stretches: [Stretch],
 ) -> Window {
   claim identical(result.entry, timeline.start)
@@ -113,7 +115,7 @@ internal fn Plan.window(
   stay = if @dropout.rate == 0.0 {
     forever
   } else {
-    strike_time(@dropout.curve, stretches, @dropout.rate, tolerance)
+    strike_time(curve, stretches, @dropout.rate, tolerance)
   }
 
   Window {
@@ -145,12 +147,13 @@ internal fn Plan.rate_limit(
   seeds: PlanSeeds,
   id: Size,
   timeline: Timeline,
+  curve: Curve,
   stretches: [Stretch],
   age: F64,
 ) -> F64 {
   time = timeline.time_before(age)
   tolerance = seeds.dropout.child(id).tolerance()
-  risk = risk_by(@dropout.curve, stretches, time)
+  risk = risk_by(curve, stretches, time)
   if risk.is_zero() { forever } else { Wide(tolerance).over(risk).float() }
 }
 
@@ -158,6 +161,7 @@ internal fn Plan.rate_limit(
 internal fn Plan.chance_of_staying(
   self,
   timeline: Timeline,
+  curve: Curve,
   stretches: [Stretch],
   age: F64,
 ) -> Probability {
@@ -165,8 +169,7 @@ internal fn Plan.chance_of_staying(
 
   last_age = min(age, @end_age(timeline))
   if last_age <= timeline.start or @dropout.rate == 0.0 { return 1.0 }
-  risk =
-    risk_by(@dropout.curve, stretches, timeline.time_before(last_age)).times(Wide(@dropout.rate))
+  risk = risk_by(curve, stretches, timeline.time_before(last_age)).times(Wide(@dropout.rate))
   (-risk.float()).exp()
 }
 

@@ -4,6 +4,7 @@ import ../common/numbers { Probability }
 import ../common/problem { Problem }
 import ../common/timeline { Timeline }
 import ../truth/cohort { Cohort, Subject }
+import ../truth/curve { Curve }
 import ../truth/stretch { Stretch }
 import ../truth/traits { History }
 import ./outcome {
@@ -26,6 +27,8 @@ pub type Study {
   // How the true traits scale each record's risk of dropout. It's private, since it's truth. It's
   // empty if dropout has no effects, so that such a study doesn't pay for it.
   stretches: List<List<Stretch>>,
+  // These two are worked out from the plan once, and not for each record.
+  dropout_curve: Curve,
   is_on_paper: Bool,
 }
   claim @stretches.size == if @plan.dropout.effects.is_empty() { 0 } else { @records.size }
@@ -125,7 +128,7 @@ pub fn Study.new(cohort: Cohort, plan: Plan) -> Study fails Problem {
 
     timeline = Timeline { start: entry, is_on_paper }
     own_stretches = risk.stretches(subject.traits, timeline, plan.end_age(timeline))
-    window = plan.window(seeds, id, timeline, own_stretches)
+    window = plan.window(seeds, id, timeline, risk.curve, own_stretches)
     records.push(follow(subject, id, window, plan.inspections, sights, seeds))
     if not plan.dropout.effects.is_empty() { stretches.push(own_stretches) }
   }
@@ -137,6 +140,7 @@ pub fn Study.new(cohort: Cohort, plan: Plan) -> Study fails Problem {
     records,
     left_out,
     stretches,
+    dropout_curve: risk.curve,
     is_on_paper,
   }
 }
@@ -215,6 +219,7 @@ pub fn Study.tuned(cohort: Cohort, plan: Plan, unfinished_share: Probability) ->
         seeds,
         record.id,
         full.timeline_of(at),
+        full.dropout_curve,
         full.stretches_of(at),
         record.outcome.upper(),
       )
@@ -254,7 +259,7 @@ pub fn Study.chance_of_staying(self, id: Int, age: F64) -> Probability fails Pro
 
   at = @records.partition_point(record => record.id < id)
   if at == @records.size or @records[at].id != id { fail :no_record(id) }
-  @plan.chance_of_staying(@timeline_of(at), @stretches_of(at), age)
+  @plan.chance_of_staying(@timeline_of(at), @dropout_curve, @stretches_of(at), age)
 }
 
 fn Study.timeline_of(self, at: Int) -> Timeline {
@@ -279,7 +284,7 @@ spec fn window_of(cohort: Cohort, plan: Plan, id: Size) -> Window {
     []
   }
 
-  plan.window(seeds, id, timeline, stretches)
+  plan.window(seeds, id, timeline, Curve(plan.dropout.curve), stretches)
 }
 
 spec fn enters(cohort: Cohort, plan: Plan, id: Int) -> Bool {

@@ -3,6 +3,7 @@
 import ../common/numbers { NonNegative, Positive, forever }
 import ../common/problem { Problem }
 import ../common/timeline { Timeline }
+import ./curve { Curve }
 import ./hazard { Hazard }
 import ./stretch { Stretch }
 import ./traits { History }
@@ -15,7 +16,7 @@ pub data Cause { name: Text, hazard: Hazard, effects: List<Effect> = [] }
 pub data Effect { trait: Text, ratio: Positive, from: NonNegative = 0.0, until: F64 = forever }
 
 // A cause whose effects have been checked, and matched with their traits.
-pub type Risk { name: Text, hazard: Hazard, terms: List<Term> }
+pub type Risk { name: Text, pub readonly curve: Curve, terms: List<Term> }
 
 data Term { trait: Size, log_ratio: F64, from: F64, until: F64 }
 
@@ -32,7 +33,7 @@ pub fn Risk.new(cause: Cause, trait_names: [Text]) -> Risk fails Problem {
     Term { trait, log_ratio: effect.ratio.ln(), from: effect.from, until: effect.until }
   })
 
-  Risk { name: cause.name, hazard: cause.hazard, terms }
+  Risk { name: cause.name, curve: Curve(cause.hazard), terms }
 }
 
 // Returns the age at which a subject with these traits has accumulated `tolerance` of this risk, or
@@ -42,7 +43,7 @@ pub fn Risk.strike_age(self, traits: [History], tolerance: F64) -> F64 fails Pro
   while from < forever {
     until = min(@next_bound(from), @next_change(traits, from))
     stretch = Stretch { from, until, scale: @scale_at(traits, age: from, time: from) }
-    if stretch.strike(@hazard, rate: 1.0, edit left) is some(age) { return age }
+    if stretch.strike(@curve, rate: 1.0, edit left) is some(age) { return age }
     from = until
   }
 

@@ -5,7 +5,7 @@ import ../common/numbers { Positive, forever }
 import ../common/problem { Problem }
 import ../common/seeds { Seed }
 import ./cause { Cause, Risk }
-import ./traits { History, Trait, draw_history }
+import ./traits { History, Trait, draw_history, onset_of }
 
 pub data Model { causes: List<Cause>, traits: List<Trait> = [] }
 
@@ -48,14 +48,17 @@ pub fn Model.draw(self, count: Size, seed: Int) -> Cohort fails Problem {
   cause_names = distinct(@causes.map(cause => cause.name))
   trait_names = distinct(@traits.map(trait => trait.name))
   risks = @causes.map(cause => Risk(cause, trait_names))
+  onsets = @traits.map(trait => onset_of(trait))
 
   cause_seeds = cause_names.map(name => Seed(seed).named("cause {name}"))
   trait_seeds = trait_names.map(name => Seed(seed).named("trait {name}"))
 
   var subjects = List<Subject>()
   for id in 0..count {
-    traits =
-      List.filled_by(@traits.size, i => draw_history(@traits[i], id, trait_seeds[i].child(id)))
+    traits = List.filled_by(
+      @traits.size,
+      i => draw_history(@traits[i], onsets[i], id, trait_seeds[i].child(id)),
+    )
 
     // Racing an independent age for each cause gives each cause exactly its own hazard.
     strike_ages = List.filled_by(risks.size, i => {

@@ -41,7 +41,7 @@ pub fn Hazard.age_at(self, risk: F64) -> F64 {
 
 // Returns the area under the curve between two ages. If they're close, or the curve has faded, that
 // would be lost in the rounding of its area from birth, and yet an effect may scale it up again.
-internal fn Hazard.area_between(self, from: F64, until: F64) -> Wide {
+internal fn Hazard.area_between(self, from: F64, until: F64, blocks: [List<Wide>] = []) -> Wide {
   match self {
     :constant(rate) => Wide(rate).times(Wide(until - from))
     :weibull(shape, scale) => area_gained(
@@ -67,8 +67,8 @@ internal fn Hazard.area_between(self, from: F64, until: F64) -> Wide {
       area: ratio => normal_area(ratio.ln(), sigma),
       slope: ratio => normal_slope(ratio.ln(), sigma),
     )
-    :steps(points) => area_under(points, from, until, is_sloped: false)
-    :lines(points) => area_under(points, from, until, is_sloped: true)
+    :steps(points) => area_under(points, blocks, from, until, is_sloped: false)
+    :lines(points) => area_under(points, blocks, from, until, is_sloped: true)
     :sum(parts) => {
       var area = Wide(0.0)
       for part in parts { area = area.plus(part.area_between(from, until)) }
@@ -78,7 +78,7 @@ internal fn Hazard.area_between(self, from: F64, until: F64) -> Wide {
 }
 
 // The inverse of `area_between`.
-internal fn Hazard.age_after(self, from: F64, area: Wide) -> F64 {
+internal fn Hazard.age_after(self, from: F64, area: Wide, blocks: [List<Wide>] = []) -> F64 {
   if area.is_zero() { return from }
   match self {
     :constant(rate) => if rate == 0.0 { forever } else { from + area.over(Wide(rate)).float() }
@@ -91,8 +91,8 @@ internal fn Hazard.age_after(self, from: F64, area: Wide) -> F64 {
       whole = @from_birth(from, area)
       first_age(0.0, forever, age => not @area_between(0.0, age).is_under(whole))
     }
-    :steps(points) => age_with_area(points, from, area, is_sloped: false)
-    :lines(points) => age_with_area(points, from, area, is_sloped: true)
+    :steps(points) => age_with_area(points, blocks, from, area, is_sloped: false)
+    :lines(points) => age_with_area(points, blocks, from, area, is_sloped: true)
     :sum(_) => first_age(from, forever, age => not @area_between(from, age).is_under(area))
   }
 }

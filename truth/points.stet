@@ -9,29 +9,116 @@ pub type Points = List<Point>
   where it.size > 0 and it[0].age == 0.0, "must start at age 0",
     every i in 1..it.size { it[i - 1].age < it[i].age }, "must be in order of age"
 
-pub fn area_under(points: [Point], from: F64, until: F64, is_sloped: Bool) -> Wide {
-  var area = Wide(0.0)
-  for index in last_passed(points, from)..points.size {
-    if points[index].age >= until { break }
-    piece = piece_at(points, index, is_sloped)
-    area = area.plus(piece.area(max(from, piece.from), min(until, piece.until)))
+// The areas of a curve's pieces, then of each two of those, of each four, and so on. Any run of
+// pieces is a few of these. A running total would be simpler, but subtracting one from another
+// would lose the area of a curve that has faded. With no blocks, pieces are added one at a time.
+pub type Blocks = List<List<Wide>>
+
+pub fn blocks_of(points: [Point], is_sloped: Bool) -> Blocks {
+  var blocks = Blocks()
+  var areas = List.filled_by(points.size - 1, index => whole_area(points, index, is_sloped))
+  while not areas.is_empty() {
+    pairs = List.filled_by(areas.size / 2, at => areas[2 * at].plus(areas[2 * at + 1]))
+    blocks.push(replace(edit areas, pairs))
   }
 
-  area
+  blocks
+}
+
+pub fn area_under(
+  points: [Point],
+  blocks: [List<Wide>],
+  from: F64,
+  until: F64,
+  is_sloped: Bool,
+) -> Wide {
+  first = last_passed(points, from)
+  piece = piece_at(points, first, is_sloped)
+  if until <= piece.until { return piece.area(from, until) }
+
+  var area = piece.area(from, piece.until)
+  index = add_pieces(
+    points,
+    blocks,
+    first + 1,
+    is_sloped,
+    edit area,
+    (end, _) => points[end].age <= until,
+  )
+  last = piece_at(points, index, is_sloped)
+  area.plus(last.area(last.from, until))
 }
 
 // The inverse of `area_under`. It adds up the pieces in the same order, so that they round alike.
-pub fn age_with_area(points: [Point], from: F64, area: Wide, is_sloped: Bool) -> F64 {
-  var before = Wide(0.0)
-  for index in last_passed(points, from)..points.size {
-    piece = piece_at(points, index, is_sloped)
-    start = max(from, piece.from)
-    through = before.plus(piece.area(start, piece.until))
-    if not through.is_under(area) { return piece.age_with_area(start, area.minus(before)) }
-    before = through
+pub fn age_with_area(
+  points: [Point],
+  blocks: [List<Wide>],
+  from: F64,
+  area: Wide,
+  is_sloped: Bool,
+) -> F64 {
+  first = last_passed(points, from)
+  piece = piece_at(points, first, is_sloped)
+  var before = piece.area(from, piece.until)
+  if piece.until == forever or not before.is_under(area) { return piece.age_with_area(from, area) }
+
+  index = add_pieces(
+    points,
+    blocks,
+    first + 1,
+    is_sloped,
+    edit before,
+    (_, through) => through.is_under(area),
+  )
+  last = piece_at(points, index, is_sloped)
+  last.age_with_area(last.from, area.minus(before))
+}
+
+// Adds whole pieces to the area while they fit, and returns the first that's left. `fits` is given
+// the point at which some pieces end, and what the area would be there.
+inline fn add_pieces(
+  points: [Point],
+  blocks: [List<Wide>],
+  first: Int,
+  is_sloped: Bool,
+  edit area: Wide,
+  fits: fn(Int, Wide) -> Bool,
+) -> Int {
+  var index = first
+  if blocks.is_empty() {
+    while index + 1 < points.size {
+      through = area.plus(whole_area(points, index, is_sloped))
+      if not fits(index + 1, through) { break }
+      (index, area) = (index + 1, through)
+    }
+
+    return index
   }
 
-  forever
+  // It takes ever larger blocks until one doesn't fit, and then ever smaller ones.
+  var level = 0
+  while level >= 0 {
+    end = index + (1 << level)
+    if end < points.size {
+      through = area.plus(blocks[level][index >> level])
+      if fits(end, through) {
+        (index, area) = (end, through)
+        if (index >> level) % 2 == 0 { level += 1 }
+        continue
+      }
+    }
+
+    level -= 1
+  }
+
+  index
+}
+
+// Returns the area from this point to the next.
+inline fn whole_area(points: [Point], index: Int, is_sloped: Bool) -> Wide {
+  (point, next) = (points[index], points[index + 1])
+  rate = if is_sloped { point.rate + (next.rate - point.rate) / 2.0 } else { point.rate }
+  Wide(rate).times(Wide(next.age - point.age))
 }
 
 fn last_passed(points: [Point], age: F64) -> Int {
@@ -62,7 +149,8 @@ inline fn Piece.area(self, from: F64, until: F64) -> Wide {
   @mean_rate(from, until).times(Wide(until - from))
 }
 
-// Returns the first age by which this area has built up. The rest of the piece has at least that.
+// Returns the first age by which this area has built up. The rest of the piece has at least that,
+// unless it's the last and its rate is zero.
 fn Piece.age_with_area(self, from: F64, area: Wide) -> F64 {
   var rate = @mean_rate(from, from)
   if @first_rate != @last_rate {

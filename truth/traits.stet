@@ -3,6 +3,8 @@
 import ../common/numbers { Finite, NonNegative, Probability, forever }
 import ../common/problem { Problem }
 import ../common/seeds { Seed }
+import ../common/wide { Wide }
+import ./curve { Curve }
 import ./hazard { Hazard }
 
 pub data Trait { name: Text, source: Source }
@@ -63,7 +65,12 @@ internal fn History.next_change(self, age: F64) -> F64 {
   if passed == @changes.size { forever } else { @changes[passed].age }
 }
 
-pub fn draw_history(trait: Trait, id: Size, seed: Seed) -> History fails Problem {
+// Returns the risk that this trait switches on, which is zero for any other source.
+pub fn onset_of(trait: Trait) -> Curve {
+  if trait.source is :switches_on(hazard) { Curve(hazard) } else { Curve(:constant(0.0)) }
+}
+
+pub fn draw_history(trait: Trait, onset: Curve, id: Size, seed: Seed) -> History fails Problem {
   match trait.source {
     :chance(probability) => History {
       initial: if seed.uniform() < probability { 1.0 } else { 0.0 },
@@ -73,8 +80,8 @@ pub fn draw_history(trait: Trait, id: Size, seed: Seed) -> History fails Problem
       unchanging(trait, low + (high - low) * seed.uniform())
     }
     :normal(mean, sd) => unchanging(trait, mean + sd * seed.normal())
-    :switches_on(hazard) => {
-      age = hazard.age_at(seed.tolerance())
+    :switches_on(_) => {
+      age = onset.age_after(0.0, Wide(seed.tolerance()))
       if age == forever { return History { initial: 0.0 } }
       History { initial: 0.0, changes: [Change { age, value: 1.0 }] }
     }
