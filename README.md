@@ -195,10 +195,9 @@ of a plan has its own random numbers, so changing one leaves the others' alone.
 
 With two causes, a million subjects take about a second to draw, and one or two more to tune and
 observe. A log-normal or summed hazard is inverted by search, and then drawing takes about ten. It
-hardly depends on the number of points in a curve, except in `accumulated` and `age_at`. The time
-also grows with the square of a cause's number of age-limited effects, to about a minute for a hundred.
-The same goes for dropout's effects, in each study. A measured trait takes time for each of its true
-changes, and hardly more for frequent inspections.
+hardly depends on the number of points in a curve, except in `accumulated` and `age_at`. It grows about
+in proportion to the number of effects and of their traits' changes. The same goes for dropout, in each
+study. A measured trait takes time for each of its true changes, and hardly more for frequent inspections.
 
 ## What's proved, and what's tested
 The proofs are about the records in a cohort or a study. They don't cover the CSV tables, rounded or

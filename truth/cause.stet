@@ -5,6 +5,7 @@ import ../common/problem { Problem }
 import ../common/timeline { Timeline }
 import ./curve { Curve }
 import ./hazard { Hazard }
+import ./scale { Scale, Term, Terms }
 import ./stretch { Stretch }
 import ./traits { History }
 
@@ -16,9 +17,7 @@ pub data Cause { name: Text, hazard: Hazard, effects: List<Effect> = [] }
 pub data Effect { trait: Text, ratio: Positive, from: NonNegative = 0.0, until: F64 = forever }
 
 // A cause whose effects have been checked, and matched with their traits.
-pub type Risk { name: Text, pub readonly curve: Curve, terms: List<Term> }
-
-data Term { trait: Size, log_ratio: F64, from: F64, until: F64 }
+pub type Risk { name: Text, pub readonly curve: Curve, terms: Terms }
 
 // A stretch's scale is a float, which overflows at exp(709.8).
 const max_log_scale = 705.0
@@ -33,16 +32,17 @@ pub fn Risk.new(cause: Cause, trait_names: [Text]) -> Risk fails Problem {
     Term { trait, log_ratio: effect.ratio.ln(), from: effect.from, until: effect.until }
   })
 
-  Risk { name: cause.name, curve: Curve(cause.hazard), terms }
+  Risk { name: cause.name, curve: Curve(cause.hazard), terms: Terms(terms) }
 }
 
 // Returns the age at which a subject with these traits has accumulated `tolerance` of this risk, or
 // infinity if it never does.
 pub fn Risk.strike_age(self, traits: [History], tolerance: F64) -> F64 fails Problem {
-  var from = 0.0, left = tolerance
+  var scale = Scale(@terms, traits, 0.0), from = 0.0, left = tolerance
   while from < forever {
-    until = min(@next_bound(from), @next_change(traits, from))
-    stretch = Stretch { from, until, scale: @scale_at(traits, age: from, time: from) }
+    log_scale = scale.log_at(age: from, time: from)
+    until = min(scale.next_bound(), scale.next_change())
+    stretch = @stretch(from, until, log_scale)
     if stretch.strike(@curve, rate: 1.0, edit left) is some(age) { return age }
     from = until
   }
@@ -59,13 +59,12 @@ pub fn Risk.stretches(self, traits: [History], timeline: Timeline, end: F64) -> 
   // Each clock keeps its own place, since going from one to the other and back could round across
   // a change. `age` is that of the last change in a trait.
   start = timeline.start
-  var stretches = List<Stretch>(), from = 0.0, age = start
+  var stretches = List<Stretch>(), scale = Scale(@terms, traits, start), from = 0.0, age = start
   while age < end and timeline.age_after(from) < end {
-    change = @next_change(traits, age)
-    until = min(@next_bound(from), change - start)
-    if from < until {
-      stretches.push(Stretch { from, until, scale: @scale_at(traits, age, time: from) })
-    }
+    log_scale = scale.log_at(age, time: from)
+    change = scale.next_change()
+    until = min(scale.next_bound(), change - start)
+    if from < until { stretches.push(@stretch(from, until, log_scale)) }
 
     if until == change - start { age = change }
     from = until
@@ -74,37 +73,10 @@ pub fn Risk.stretches(self, traits: [History], timeline: Timeline, end: F64) -> 
   stretches
 }
 
-// Traits go by age, and effects by the time on the hazard's clock. For a cause, those are the same.
-inline fn Risk.scale_at(self, traits: [History], age: F64, time: F64) -> F64 fails Problem {
-  var log_scale = 0.0
-  for term in @terms {
-    if term.from <= time < term.until {
-      log_scale += term.log_ratio * traits[term.trait].value_at(age)
-    }
-  }
-
+inline fn Risk.stretch(self, from: F64, until: F64, log_scale: F64) -> Stretch fails Problem {
   if not (log_scale.abs() <= max_log_scale) {
     fail :too_large("the effect of the traits on {@name}")
   }
 
-  log_scale.exp()
-}
-
-// Returns the first time after this one at which an effect starts or ends, or infinity.
-fn Risk.next_bound(self, time: F64) -> F64 {
-  var next = forever
-  for term in @terms {
-    for bound in [term.from, term.until] {
-      if time < bound < next { next = bound }
-    }
-  }
-
-  next
-}
-
-// Returns the first age after this one at which an effect's trait changes, or infinity.
-fn Risk.next_change(self, traits: [History], age: F64) -> F64 {
-  var next = forever
-  for term in @terms { next = min(next, traits[term.trait].next_change(age)) }
-  next
+  Stretch { from, until, scale: log_scale.exp() }
 }

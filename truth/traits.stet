@@ -59,12 +59,6 @@ pub spec fn is_known_by(part: History, whole: History, age: F64) -> Bool {
     and every at, change in whole.changes { (at < part.changes.size) == (change.age <= age) }
 }
 
-// Returns the age of the first change after this age, or infinity if there's none.
-internal fn History.next_change(self, age: F64) -> F64 {
-  passed = @changes.partition_point(change => change.age <= age)
-  if passed == @changes.size { forever } else { @changes[passed].age }
-}
-
 // Returns the risk that this trait switches on, which is zero for any other source.
 pub fn onset_of(trait: Trait) -> Curve {
   if trait.source is :switches_on(hazard) { Curve(hazard) } else { Curve(:constant(0.0)) }
