@@ -194,7 +194,7 @@ A seed repeats its data, and a larger cohort starts with the same subjects. Each
 of a plan has its own random numbers, so changing one leaves the others' alone.
 
 With two causes, a million subjects take about a second to draw, and one or two more to tune and
-observe. A log-normal or summed hazard is inverted by search, and then drawing takes about ten. It
+observe. A log-normal or summed hazard is inverted by search, and then drawing takes a few. It
 hardly depends on the number of points in a curve, except in `accumulated` and `age_at`. It grows about
 in proportion to the number of effects and of their traits' changes. The same goes for dropout, in each
 study. A measured trait takes time for each of its true changes, and hardly more for frequent inspections.

@@ -36,4 +36,4 @@ pub fn Seed.normal(self) -> F64 {
 
 // Returns how much risk a subject can accumulate before an event happens, which is exponential with
 // a mean of 1.
-pub fn Seed.tolerance(self) -> F64 { -(-@uniform()).log1p() }
+pub inline fn Seed.tolerance(self) -> F64 { -(-@uniform()).log1p() }

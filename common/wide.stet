@@ -46,6 +46,7 @@ pub inline fn Wide.is_under(self, other: Wide) -> Bool {
 pub inline fn Wide.times(self, other: Wide) -> Wide {
   value = @value * other.value
   if is_normal(value) { return Wide { value, shift: @shift + other.shift } }
+  hint.cold_path()
   if @is_zero() or other.is_zero() { Wide(0.0) } else { by_logs(self, other, sign: 1.0) }
 }
 
@@ -53,12 +54,14 @@ pub inline fn Wide.times(self, other: Wide) -> Wide {
 pub inline fn Wide.over(self, other: Wide) -> Wide {
   value = @value / other.value
   if is_normal(value) { return Wide { value, shift: @shift - other.shift } }
+  hint.cold_path()
   if @is_zero() or @value == forever { self } else { by_logs(self, other, sign: -1.0) }
 }
 
 pub inline fn Wide.plus(self, other: Wide) -> Wide {
   value = @value + other.value
   if @shift == other.shift and value < forever { return Wide { value, shift: @shift } }
+  hint.cold_path()
   sum_by_ratio(self, other)
 }
 
@@ -79,7 +82,11 @@ pub inline fn Wide.pow(self, power: F64) -> Wide {
   if log == 0.0 { Wide(1.0) } else { Wide.exp(power * log) }
 }
 
-inline fn is_normal(value: F64) -> Bool { F64.smallest_normal() <= value <= F64.max_value() }
+// Whether it's from the smallest normal float to the largest, in one comparison.
+inline fn is_normal(value: F64) -> Bool {
+  least = F64.smallest_normal().bits()
+  value.bits() -% least <= F64.max_value().bits() - least
+}
 
 fn by_logs(first: Wide, second: Wide, sign: F64) -> Wide {
   hint.no_inline()

@@ -102,7 +102,7 @@ internal fn Plan.window(
   claim match @end {
     :after(time) => result.end
       == if timeline.is_on_paper and result.entry + time < 1e6 {
-        (result.entry + time).round_to(9)
+        ((result.entry + time) * 1e9).round_half_even() / 1e9
       } else {
         result.entry + time
       }
@@ -111,11 +111,10 @@ internal fn Plan.window(
 
   claim if @dropout.rate == 0.0 { result.dropout == forever }
 
-  tolerance = seeds.dropout.child(id).tolerance()
   stay = if @dropout.rate == 0.0 {
     forever
   } else {
-    strike_time(curve, stretches, @dropout.rate, tolerance)
+    strike_time(curve, stretches, @dropout.rate, seeds.dropout.child(id).tolerance())
   }
 
   Window {
@@ -134,7 +133,8 @@ internal fn Plan.entry_age(self, seeds: PlanSeeds, id: Size) -> F64 {
   tested claim if @entry is :uniform(low, high) and low <= high { result <= high }
 
   (earliest, latest) = @entry.range()
-  earliest + (latest - earliest) * seeds.entry.child(id).uniform()
+  share = if @entry is :at(_) { 0.0 } else { seeds.entry.child(id).uniform() }
+  earliest + (latest - earliest) * share
 }
 
 internal fn Plan.with_dropout_rate(self, rate: NonNegative) -> Plan {

@@ -38,19 +38,16 @@ internal fn Inspections.validate(self) fails Problem {
 
 pub fn Schedule.new(inspections: Inspections, timeline: Timeline, end: F64, seed: Seed) -> Schedule
     fails Problem {
-  periods = ((end - timeline.start) / inspections.period).ceil().to_int(0, max_inspections)
-    else fail :too_large("the number of inspections")
+  span = (end - timeline.start) / inspections.period
+  periods = span.ceil().to_int(0, max_inspections) else fail :too_large("the number of inspections")
 
   block_size = (1.0 / (1.0 - inspections.missed)).ceil().to_int(1, max_inspections)
     else panic("a float under 1 is at least 2^-53 under it")
 
-  // Number `periods` is due after the end but may come early, unless it's the closing one. If the
-  // division was rounded up past a whole number, the one before it is.
+  // Number `periods` is due at or after the end, but may come early unless it's the closing one.
   var schedule = Schedule { inspections, timeline, end, closing: periods + 1, block_size, seed }
-  for number in max(periods - 1, 1)..=periods {
-    if schedule.is_due_at_end(number) { schedule.closing = number }
-  }
-
+  nearest = if F64(periods) - span > 0.5 { periods - 1 } else { periods }
+  if schedule.is_due_at_end(nearest) { schedule.closing = nearest }
   schedule
 }
 
@@ -99,8 +96,11 @@ fn Schedule.made_in(self, block: Int) -> List<F64> {
   while number < limit {
     decreases limit - number
 
-    misses = (seed.child(number).tolerance() / -@inspections.missed.ln()).floor()
-    number += misses.to_int(0, limit - number - 1) else break
+    if @inspections.missed > 0.0 {
+      misses = (seed.child(number).tolerance() / -@inspections.missed.ln()).floor()
+      number += misses.to_int(0, limit - number - 1) else break
+    }
+
     ages.push(@age_of(number))
     number += 1
   }
@@ -109,7 +109,7 @@ fn Schedule.made_in(self, block: Int) -> List<F64> {
 }
 
 // One that would come after the end is the closing one.
-fn Schedule.age_of(self, number: Int) -> F64 {
+inline fn Schedule.age_of(self, number: Int) -> F64 {
   Inspections { period, jitter, .. } = @inspections
   age = if jitter == 0.0 {
     @timeline.due_after(period * F64(number))

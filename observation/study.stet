@@ -116,6 +116,7 @@ pub fn Study.new(cohort: Cohort, plan: Plan) -> Study fails Problem {
   is_on_paper = plan.is_on_paper()
 
   var records = List<Record>(), stretches = List<List<Stretch>>(), left_out: Size = 0
+  records.reserve(cohort.subjects.size)
   for id, subject in cohort.subjects {
     entry = plan.entry_age(seeds, id)
     prove not entry.is_nan() by { cases plan.entry }

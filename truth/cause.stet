@@ -38,7 +38,15 @@ pub fn Risk.new(cause: Cause, trait_names: [Text]) -> Risk fails Problem {
 // Returns the age at which a subject with these traits has accumulated `tolerance` of this risk, or
 // infinity if it never does.
 pub fn Risk.strike_age(self, traits: [History], tolerance: F64) -> F64 fails Problem {
-  var scale = Scale(@terms, traits, 0.0), from = 0.0, left = tolerance
+  var left = tolerance
+
+  // This only saves time.
+  if @terms.is_empty() {
+    return Stretch { from: 0.0, until: forever, scale: 1.0 }.strike(@curve, rate: 1.0, edit left)
+      else forever
+  }
+
+  var scale = Scale(@terms, traits, 0.0), from = 0.0
   while from < forever {
     log_scale = scale.log_at(age: from, time: from)
     until = min(scale.next_bound(), scale.next_change())

@@ -53,7 +53,8 @@ pub fn Model.draw(self, count: Size, seed: Int) -> Cohort fails Problem {
   cause_seeds = cause_names.map(name => Seed(seed).named("cause {name}"))
   trait_seeds = trait_names.map(name => Seed(seed).named("trait {name}"))
 
-  var subjects = List<Subject>()
+  var subjects = List<Subject>(), strike_ages = List.filled(risks.size, forever)
+  subjects.reserve(count)
   for id in 0..count {
     traits = List.filled_by(
       @traits.size,
@@ -61,9 +62,9 @@ pub fn Model.draw(self, count: Size, seed: Int) -> Cohort fails Problem {
     )
 
     // Racing an independent age for each cause gives each cause exactly its own hazard.
-    strike_ages = List.filled_by(risks.size, i => {
-      risks[i].strike_age(traits, cause_seeds[i].child(id).tolerance())
-    })
+    for i, risk in risks {
+      strike_ages[i] = risk.strike_age(traits, cause_seeds[i].child(id).tolerance())
+    }
 
     subjects.push(Subject { traits, failure: first_to_strike(strike_ages) })
   }

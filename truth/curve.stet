@@ -1,8 +1,7 @@
 // A hazard that's been made ready for many subjects, so that each one's time hardly depends on the
 // number of its points.
 
-import ../common/numbers { forever }
-import ../common/search { first_age }
+import ../common/search { first_age_reaching }
 import ../common/wide { Wide }
 import ./hazard { Hazard }
 import ./points { Blocks, blocks_of }
@@ -42,5 +41,5 @@ pub inline fn Curve.area_between(self, from: F64, until: F64) -> Wide {
 pub inline fn Curve.age_after(self, from: F64, area: Wide) -> F64 {
   if @parts is [part] { return part.hazard.age_after(from, area, part.blocks) }
   if area.is_zero() { return from }
-  first_age(from, forever, age => not @area_between(from, age).is_under(area))
+  first_age_reaching(from, age => @area_between(from, age).over(area).float())
 }

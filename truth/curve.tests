@@ -1,3 +1,4 @@
+import ../common/numbers { forever }
 import ./points { Point }
 
 // Rates differ so much that a small one is lost in the area before it, and some are zero.

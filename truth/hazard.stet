@@ -2,7 +2,7 @@
 
 import math
 import ../common/numbers { Finite, NonNegative, Positive, forever }
-import ../common/search { first_age }
+import ../common/search { first_age_reaching }
 import ../common/wide { Wide }
 import ./points { Points, age_with_area, area_under }
 
@@ -89,11 +89,11 @@ internal fn Hazard.age_after(self, from: F64, area: Wide, blocks: [List<Wide>] =
       Wide.exp(logistic_log_ratio(@from_birth(from, area), shape)).times(Wide(median)).float()
     :log_normal(_, _) => {
       whole = @from_birth(from, area)
-      first_age(0.0, forever, age => not @area_between(0.0, age).is_under(whole))
+      first_age_reaching(0.0, age => @area_between(0.0, age).over(whole).float())
     }
     :steps(points) => age_with_area(points, blocks, from, area, is_sloped: false)
     :lines(points) => age_with_area(points, blocks, from, area, is_sloped: true)
-    :sum(_) => first_age(from, forever, age => not @area_between(from, age).is_under(area))
+    :sum(_) => first_age_reaching(from, age => @area_between(from, age).over(area).float())
   }
 }
 

@@ -36,15 +36,9 @@ pub fn area_under(
   piece = piece_at(points, first, is_sloped)
   if until <= piece.until { return piece.area(from, until) }
 
-  var area = piece.area(from, piece.until)
-  index = add_pieces(
-    points,
-    blocks,
-    first + 1,
-    is_sloped,
-    edit area,
-    (end, _) => points[end].age <= until,
-  )
+  head = piece.area(from, piece.until)
+  (index, area) =
+    add_pieces(points, blocks, first + 1, is_sloped, head, (end, _) => points[end].age <= until)
   last = piece_at(points, index, is_sloped)
   area.plus(last.area(last.from, until))
 }
@@ -59,32 +53,26 @@ pub fn age_with_area(
 ) -> F64 {
   first = last_passed(points, from)
   piece = piece_at(points, first, is_sloped)
-  var before = piece.area(from, piece.until)
-  if piece.until == forever or not before.is_under(area) { return piece.age_with_area(from, area) }
+  head = piece.area(from, piece.until)
+  if piece.until == forever or not head.is_under(area) { return piece.age_with_area(from, area) }
 
-  index = add_pieces(
-    points,
-    blocks,
-    first + 1,
-    is_sloped,
-    edit before,
-    (_, through) => through.is_under(area),
-  )
+  (index, before) =
+    add_pieces(points, blocks, first + 1, is_sloped, head, (_, through) => through.is_under(area))
   last = piece_at(points, index, is_sloped)
   last.age_with_area(last.from, area.minus(before))
 }
 
-// Adds whole pieces to the area while they fit, and returns the first that's left. `fits` is given
-// the point at which some pieces end, and what the area would be there.
+// Adds whole pieces to an area while they fit. Returns the first that's left, and the sum. `fits`
+// is given the point at which some pieces end, and what the area would be there.
 inline fn add_pieces(
   points: [Point],
   blocks: [List<Wide>],
   first: Int,
   is_sloped: Bool,
-  edit area: Wide,
+  before: Wide,
   fits: fn(Int, Wide) -> Bool,
-) -> Int {
-  var index = first
+) -> (Int, Wide) {
+  var index = first, area = before
   if blocks.is_empty() {
     while index + 1 < points.size {
       through = area.plus(whole_area(points, index, is_sloped))
@@ -92,7 +80,7 @@ inline fn add_pieces(
       (index, area) = (index + 1, through)
     }
 
-    return index
+    return (index, area)
   }
 
   // It takes ever larger blocks until one doesn't fit, and then ever smaller ones.
@@ -111,7 +99,7 @@ inline fn add_pieces(
     level -= 1
   }
 
-  index
+  (index, area)
 }
 
 // Returns the area from this point to the next.

@@ -56,6 +56,7 @@ pub inline fn Scale.new(terms: Terms, traits: [History], age: F64) -> Scale {
 
     passed = history.changes.partition_point(change => change.age <= age)
     if history.changes.get(passed) is some(next) {
+      if upcoming.is_empty() { upcoming.reserve(terms.all.size - at) }
       upcoming.push(Upcoming { age: next.age, term: at, change: passed })
     }
   }

@@ -34,7 +34,7 @@ internal inline fn Stretch.strike(self, curve: Curve, rate: F64, edit left: F64)
 
 // Returns when the tolerance runs out, at a rate that's over 0, or infinity if it never does. Here
 // and below, a curve with no stretches isn't scaled.
-pub fn strike_time(curve: Curve, stretches: [Stretch], rate: F64, tolerance: F64) -> F64 {
+pub inline fn strike_time(curve: Curve, stretches: [Stretch], rate: F64, tolerance: F64) -> F64 {
   if stretches.is_empty() {
     return curve.age_after(0.0, Wide(tolerance).over(Wide(rate)))
   }
