@@ -84,3 +84,27 @@ test "a steep curve that's scaled far down strikes where it should" {
   expect_lives(drawn(hazard, [effect], dose: -680.0), [701.582377, 703.365303, 703.621311])
   expect_lives(drawn(hazard, [effect], dose: -690.0), [711.582377, 713.365303, 713.621311])
 }
+
+test "a sum that fades is scaled back up" {
+  steps = Hazard.steps([Point { age: 0.0, rate: 1e20 }, Point { age: 1.0, rate: 1e-20 }])
+  cohort = drawn(:sum([:constant(0.0), steps]), [
+    Effect { trait: "dose", ratio: 1e-40, until: 1.0 },
+    Effect { trait: "dose", ratio: 1e20, from: 1.0 },
+  ])
+
+  expect_lives(cohort, [1.236106, 2.404179, 2.813865])
+}
+
+test "dropout can be tuned on a curve that overflows" {
+  // Everyone fails at 760, when the curve's area is exp(760). The effect takes off exp(-700).
+  wall = Hazard.steps([Point { age: 0.0, rate: 0.0 }, Point { age: 760.0, rate: 1e300 }])
+  effect = Effect { trait: "dose", ratio: (-700.0).exp() }
+  plan = Plan {
+    end: :after(800.0),
+    dropout: Dropout { curve: :gompertz(1.0, 1.0), effects: [effect] },
+  }
+
+  study = Study.tuned(drawn(wall, [], count: 1000), plan, 0.5)
+  expect study.unfinished() == 500
+  expect study.plan.dropout.rate.ln().is_near(2.0.ln().ln() - 60.0, 0.2)
+}
