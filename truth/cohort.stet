@@ -54,7 +54,6 @@ pub fn Model.draw(self, count: Size, seed: Int) -> Cohort fails Problem {
   trait_seeds = trait_names.map(name => Seed(seed).named("trait {name}"))
 
   var subjects = List<Subject>(), strike_ages = List.filled(risks.size, forever)
-  subjects.reserve(count)
   for id in 0..count {
     traits = List.filled_by(
       @traits.size,
