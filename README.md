@@ -194,10 +194,11 @@ A seed repeats its data, and a larger cohort starts with the same subjects. Each
 of a plan has its own random numbers, so changing one leaves the others' alone.
 
 With two causes, a million subjects take about a second to draw, and one or two more to tune and
-observe. A log-normal or summed hazard is inverted by search, and then drawing takes a few. It
-hardly depends on the number of points in a curve, except in `accumulated` and `age_at`. It grows about
-in proportion to the number of effects and of their traits' changes. The same goes for dropout, in each
-study. A measured trait takes time for each of its true changes, and hardly more for frequent inspections.
+observe. A log-normal or summed hazard is inverted by search, and then drawing takes a few seconds. A
+subject's time hardly depends on the number of points in a curve, and grows about in proportion to the
+number of effects and of their traits' changes. The same goes for dropout, in each study. A measured trait
+takes time for each of its true changes, and hardly more for frequent inspections. But `accumulated` and
+`age_at` go through a curve's points on each call.
 
 ## What's proved, and what's tested
 The proofs are about the records in a cohort or a study. They don't cover the CSV tables, rounded or
@@ -255,7 +256,8 @@ Only tested:
 - That random ages of entry, dropout and inspection follow the plan, that an interval is between
   neighboring inspections, and that a dropout is last seen at its last inspection. A likelihood analysis
   of a masked study is tested to peak near the true parameters.
-- That the ages on paper are those that adding in whole numbers gives.
+- That the ages on paper are those that adding in whole numbers gives, and that an inspection that's due
+  at the end is made once.
 - That a failure which an inspection finds is reported, even if the subject would have dropped out later.
 - That the chance of staying follows the rate, the curve and the effects, by comparing it with numerical
   integration. That each subject drops out just where that chance falls to its own random number, and
@@ -271,4 +273,6 @@ Only tested:
   from the unrounded one and none before its subject's entry, that its intervals contain the true
   lifetimes, and that nothing else in it changes. The rounding is compared with doing it by hand.
 - That tuning finds a rate when there is one, and otherwise gives the range that's possible.
-- Which models are refused, and that seeds repeat. Only the two examples' tests pin what a seed draws.
+- How the time grows with the points in a curve and with the number of effects, by test/scaling.sh.
+- Which models are refused, and that seeds repeat. What a seed draws is pinned by the two examples'
+  tests, and by a few lifetimes in tests/sizes.tests and tests/extremes.tests.
