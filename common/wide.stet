@@ -1,7 +1,6 @@
 // Numbers from 0 up that don't overflow or underflow. A curve's area may be far beyond what a float
 // can hold, and still come to an ordinary risk once it's scaled.
 
-import hint
 import ./numbers { forever }
 
 // The number is value * exp(shift). The shift is 0 until a float would overflow or lose digits, so
@@ -46,7 +45,6 @@ pub inline fn Wide.is_under(self, other: Wide) -> Bool {
 pub inline fn Wide.times(self, other: Wide) -> Wide {
   value = @value * other.value
   if is_normal(value) { return Wide { value, shift: @shift + other.shift } }
-  hint.cold_path()
   if @is_zero() or other.is_zero() { Wide(0.0) } else { by_logs(self, other, sign: 1.0) }
 }
 
@@ -54,14 +52,12 @@ pub inline fn Wide.times(self, other: Wide) -> Wide {
 pub inline fn Wide.over(self, other: Wide) -> Wide {
   value = @value / other.value
   if is_normal(value) { return Wide { value, shift: @shift - other.shift } }
-  hint.cold_path()
   if @is_zero() or @value == forever { self } else { by_logs(self, other, sign: -1.0) }
 }
 
 pub inline fn Wide.plus(self, other: Wide) -> Wide {
   value = @value + other.value
   if @shift == other.shift and value < forever { return Wide { value, shift: @shift } }
-  hint.cold_path()
   sum_by_ratio(self, other)
 }
 
@@ -89,12 +85,10 @@ inline fn is_normal(value: F64) -> Bool {
 }
 
 fn by_logs(first: Wide, second: Wide, sign: F64) -> Wide {
-  hint.no_inline()
   Wide.exp(first.ln() + sign * second.ln())
 }
 
 fn sum_by_ratio(first: Wide, second: Wide) -> Wide {
-  hint.no_inline()
   if first.value == forever or second.value == forever { return Wide(forever) }
   (small, large) = if first.is_under(second) { (first, second) } else { (second, first) }
   large.times(Wide(1.0 + small.over(large).float()))

@@ -28,7 +28,7 @@ fn add_parts(edit parts: List<Part>, hazard: Hazard) {
   }
 }
 
-// These two give what the hazard's own methods do, but for rounding.
+// These two are the hazard's own methods, with each part's blocks.
 pub inline fn Curve.area_between(self, from: F64, until: F64) -> Wide {
   var area = Wide(0.0)
   for part in @parts {

@@ -41,7 +41,7 @@ pub fn Hazard.age_at(self, risk: F64) -> F64 {
 
 // Returns the area under the curve between two ages. If they're close, or the curve has faded, that
 // would be lost in the rounding of its area from birth, and yet an effect may scale it up again.
-// Steps and lines are quicker to measure if they're given their blocks.
+// For that, and for speed, steps and lines need their blocks.
 internal fn Hazard.area_between(self, from: F64, until: F64, blocks: [List<Wide>] = []) -> Wide {
   match self {
     :constant(rate) => Wide(rate).times(Wide(until - from))

@@ -11,12 +11,17 @@ pub type Points = List<Point>
 
 // The areas of a curve's pieces, then of each two of those, of each four, and so on. Any run of
 // pieces is a few of these. A running total would be simpler, but subtracting one from another
-// would lose the area of a curve that has faded. With no blocks, pieces are added one at a time.
+// would lose the area of a curve that has faded. With no blocks, pieces are added one at a time in
+// floats, which is enough for an area that won't be scaled.
 pub type Blocks = List<List<Wide>>
 
 pub fn blocks_of(points: [Point], is_sloped: Bool) -> Blocks {
   var blocks = Blocks()
-  var areas = List.filled_by(points.size - 1, index => whole_area(points, index, is_sloped))
+  var areas = List.filled_by(points.size - 1, index => {
+    (rate, time) = sides_of(points, index, is_sloped)
+    Wide(rate).times(Wide(time))
+  })
+
   while not areas.is_empty() {
     pairs = List.filled_by(areas.size / 2, at => areas[2 * at].plus(areas[2 * at + 1]))
     blocks.push(replace(edit areas, pairs))
@@ -72,19 +77,20 @@ inline fn add_pieces(
   before: Wide,
   fits: fn(Int, Wide) -> Bool,
 ) -> (Int, Wide) {
-  var index = first, area = before
+  var index = first
   if blocks.is_empty() {
+    var sum = before.float()
     while index + 1 < points.size {
-      through = area.plus(whole_area(points, index, is_sloped))
-      if not fits(index + 1, through) { break }
-      (index, area) = (index + 1, through)
+      (rate, time) = sides_of(points, index, is_sloped)
+      if not fits(index + 1, Wide(sum + rate * time)) { break }
+      (index, sum) = (index + 1, sum + rate * time)
     }
 
-    return (index, area)
+    return (index, Wide(sum))
   }
 
   // It takes ever larger blocks until one doesn't fit, and then ever smaller ones.
-  var level = 0
+  var level = 0, area = before
   while level >= 0 {
     end = index + (1 << level)
     if end < points.size {
@@ -102,11 +108,11 @@ inline fn add_pieces(
   (index, area)
 }
 
-// Returns the area from this point to the next.
-inline fn whole_area(points: [Point], index: Int, is_sloped: Bool) -> Wide {
+// Returns the mean rate and the time from this point to the next.
+inline fn sides_of(points: [Point], index: Int, is_sloped: Bool) -> (F64, F64) {
   (point, next) = (points[index], points[index + 1])
   rate = if is_sloped { point.rate + (next.rate - point.rate) / 2.0 } else { point.rate }
-  Wide(rate).times(Wide(next.age - point.age))
+  (rate, next.age - point.age)
 }
 
 fn last_passed(points: [Point], age: F64) -> Int {
