@@ -1,4 +1,5 @@
 import ../common/statistics { is_share_near }
+import ../tests/helpers { step_at }
 import ../truth/cause { Cause }
 import ../truth/cohort { Model }
 import ../truth/hazard { Hazard }
@@ -60,7 +61,7 @@ test "the rate that the plan came with makes no difference" {
 
 test "a share out of reach is refused, with the range that's possible" {
   // Nobody can drop out in the first 0.5, so the failures before then can't be hidden.
-  curve = Hazard.steps([Point { age: 0.0, rate: 0.0 }, Point { age: 0.5, rate: 1.0 }])
+  curve = step_at(0.5, after: 1.0)
   plan = Plan { end: :after(1.0), dropout: Dropout { curve } }
   cohort = lamps.draw(100, seed: 5)
   _ = Study.tuned(cohort, plan, each(0.1, 0.9)) catch :share_out_of_reach(lowest, highest) {
@@ -74,7 +75,7 @@ test "a share out of reach is refused, with the range that's possible" {
 
 test "a failure that's found just as dropout begins can't be hidden" {
   // Nobody drops out in the first year, so everyone is there for the first yearly inspection.
-  curve = Hazard.steps([Point { age: 0.0, rate: 0.0 }, Point { age: 1.0, rate: 1.0 }])
+  curve = step_at(1.0, after: 1.0)
   plan = Plan {
     entry: :uniform(0.0, 3.0),
     end: :after(5.0),
@@ -109,7 +110,7 @@ test "tuning reaches what any rate can, and refuses the rest with that range" (
   begins = time_of(each(period, 3 * period, length))
   calm = Point { age: 0.0, rate: 0.0 }
   curve = each(
-    Hazard.steps([calm, Point { age: begins, rate: 1.0 }]),
+    step_at(begins, after: 1.0),
     :lines([calm, Point { age: begins, rate: 0.0 }, Point { age: 9.0, rate: 1.0 }]),
   )
 

@@ -1,12 +1,11 @@
 // The inspection at the study's end.
 
 import lifetimes { Cause, Hazard, Inspections, Model, Outcome, Plan, Point, Study }
+import ./helpers { cohort_of, step_at }
 
 // Returns what's seen of subjects that all fail just after this age.
 fn outcomes(age: F64, plan: Plan, count: Size) -> List<Outcome> {
-  wall = Hazard.steps([Point { age: 0.0, rate: 0.0 }, Point { age, rate: 1e9 }])
-  cohort = Model { causes: [Cause { name: "a", hazard: wall }] }.draw(count, seed: 1)
-  Study(cohort, plan).records.map(record => record.outcome)
+  Study(cohort_of(step_at(age), count: count), plan).records.map(record => record.outcome)
 }
 
 test "a failure just before the end is found by the closing inspection" {

@@ -5,22 +5,9 @@ import lifetimes {
   Study, Trait,
 }
 import ../common/statistics { fits, is_share_near }
+import ./helpers { becomes, cohort_of, step_at }
 
 const never_fails = Cause { name: "nothing", hazard: :constant(0.0) }
-
-// These subjects never fail, and all have the same history of the trait "dose".
-fn dosed(history: History, count: Size = 1) -> Cohort {
-  dose = Trait { name: "dose", source: :given(List.filled(count, history)) }
-  Model { causes: [never_fails], traits: [dose] }.draw(count, seed: 1)
-}
-
-fn step(time: F64, before: F64, after: F64) -> Hazard {
-  :steps([Point { age: 0.0, rate: before }, Point { age: time, rate: after }])
-}
-
-fn becomes(value: Finite, age: F64) -> History {
-  History { initial: 0.0, changes: [Change { age, value }] }
-}
 
 fn with_effects(plan: Plan, take effects: List<Effect>) -> Plan {
   Plan { ..plan, dropout: Dropout { ..plan.dropout, effects } }
@@ -64,8 +51,8 @@ const two_clocks = Plan {
   end: :after(4.0),
   dropout: Dropout {
     rate: 0.1,
-    curve: step(2.0, before: 1.0, after: 2.0),
-    effects: [Effect { trait: "dose", ratio: 2.0, from: 0.5, until: 3.0 }],
+    curve: step_at(2.0, before: 1.0, after: 2.0),
+    effects: [Effect { trait: "x", ratio: 2.0, from: 0.5, until: 3.0 }],
   },
 }
 
@@ -84,7 +71,7 @@ test "an effect goes by the time since entry, and its trait by age" {
     ].map(((age, rate)) => Point { age, rate })
   )
 
-  ages = Study(dosed(varying, 20_000), two_clocks).records
+  ages = Study(cohort_of(history: varying, count: 20_000), two_clocks).records
     .map(record => if record.outcome is :dropped_out(age) { age } else { F64.infinity() })
 
   expect fits(ages, age => 1.0 - (-risk.accumulated(age)).exp())
@@ -103,8 +90,9 @@ test "the chance of staying goes by both clocks, from entry to the study's end" 
     (F64.infinity(), 0.95),
   )
 
-  hidden: List<Text> = each([], ["dose"])
-  chance = Study(dosed(varying), Plan { ..two_clocks, hidden }).chance_of_staying(0, age)
+  hidden: List<Text> = each([], ["x"])
+  chance =
+    Study(cohort_of(history: varying), Plan { ..two_clocks, hidden }).chance_of_staying(0, age)
   expect chance.is_near((-risk).exp(), 1e-14) and (chance == 1.0) == (risk == 0.0)
 }
 
@@ -142,7 +130,7 @@ fn each_curve() -> Hazard {
     :gompertz(rate: 2.0, growth: -0.8),
     :log_logistic(shape: 2.0, median: 1.0),
     :log_normal(median: 1.0, sigma: 0.5),
-    step(1.0, before: 0.0, after: 2.0),
+    step_at(1.0, after: 2.0),
     :lines([Point { age: 0.0, rate: 2.0 }, Point { age: 2.0, rate: 0.5 }]),
     :sum([:constant(0.5), :weibull(shape: 3.0, scale: 2.0)]),
   )
@@ -215,11 +203,11 @@ test "each subject drops out just where its chance of staying falls to its own r
 }
 
 test "a subject that leaves just after an age is sure to stay to that age, whatever its entry" {
-  effects: List<Effect> = each([], [Effect { trait: "dose", ratio: 2.0 }])
-  dropout = Dropout { rate: 1.0, curve: step(0.3, before: 0.0, after: 1e300), effects }
+  effects: List<Effect> = each([], [Effect { trait: "x", ratio: 2.0 }])
+  dropout = Dropout { rate: 1.0, curve: step_at(0.3, after: 1e300), effects }
   inspections = Inspections { period: 0.3 }
   plan = Plan { entry: :uniform(0.0, 9.0), end: :after(1.0), dropout, inspections }
-  study = Study(dosed(varying, 200), plan)
+  study = Study(cohort_of(history: varying, count: 200), plan)
   for id, record in study.records {
     expect record.outcome == :dropped_out(record.entry + 0.3)
     expect study.chance_of_staying(id, record.entry + 0.3) == 1.0
@@ -230,23 +218,27 @@ test "a subject that leaves just after an age is sure to stay to that age, whate
 test "a rate may make up for the largest and smallest effects" {
   // The risk by the end is 1, though it can't be worked out in just any order.
   (rate, ratio, time) = each((1e-310, 1e306, 1e4), (1e302, 1e-306, 1e4))
-  dropout = Dropout { rate, effects: [Effect { trait: "dose", ratio }] }
-  study = Study(dosed(History { initial: 1.0 }, 2000), Plan { end: :after(time), dropout })
+  dropout = Dropout { rate, effects: [Effect { trait: "x", ratio }] }
+  study = Study(cohort_of(history: History { initial: 1.0 }, count: 2000), Plan {
+    end: :after(time),
+    dropout,
+  })
+
   expect study.chance_of_staying(0, time).is_near((-1.0).exp(), 1e-9)
   expect is_share_near(study.records.count(r => r.outcome is :outlasted(_)), 2000, (-1.0).exp())
 }
 
 test "no risk is under zero, even where a curve's area rounds downward under a huge effect" {
   curve = each(Hazard.log_normal(median: 1.0, sigma: 3.0), :log_logistic(shape: 0.3, median: 1.0))
-  cohort = dosed(History { initial: 1.0 })
+  cohort = cohort_of(history: History { initial: 1.0 })
   for tick in 1..1000 {
     from = F64(tick) / 7.0
     var until = from
     for _ in 0..9 {
       until = until.nextafter(999.0)
       effects: List<Effect> = [
-        Effect { trait: "dose", ratio: 1e-300, until: from },
-        Effect { trait: "dose", ratio: 1e100, from, until },
+        Effect { trait: "x", ratio: 1e-300, until: from },
+        Effect { trait: "x", ratio: 1e100, from, until },
       ]
 
       dropout = Dropout { rate: 1e9, curve, effects }
@@ -273,19 +265,19 @@ test "only a subject with a record has a chance of staying" {
 test "a huge effect that starts as the curve stops sends nobody away, whatever the entry age" {
   dropout = Dropout {
     rate: 1e-30,
-    curve: step(0.3, before: 1.0, after: 0.0),
-    effects: [Effect { trait: "dose", ratio: 1e300, from: 0.3 }],
+    curve: step_at(0.3, before: 1.0, after: 0.0),
+    effects: [Effect { trait: "x", ratio: 1e300, from: 0.3 }],
   }
 
   plan = Plan { entry: :uniform(0.0, 9.0), end: :after(1.0), dropout }
-  expect Study(dosed(History { initial: 1.0 }, 200), plan).records
+  expect Study(cohort_of(history: History { initial: 1.0 }, count: 200), plan).records
     .all(record => record.outcome is :outlasted(_))
 }
 
 test "a subject that's sent away by a change in a trait leaves no earlier than the change" {
-  dropout = Dropout { rate: 1e-30, effects: [Effect { trait: "dose", ratio: 1e300 }] }
+  dropout = Dropout { rate: 1e-30, effects: [Effect { trait: "x", ratio: 1e300 }] }
   plan = Plan { entry: :uniform(0.0, 0.7), end: :after(1.0), dropout }
-  expect Study(dosed(becomes(1.0, age: 0.7), 200), plan).records
+  expect Study(cohort_of(history: becomes(1.0, age: 0.7), count: 200), plan).records
     .all(record => 0.7 <= record.outcome.lower() < 0.7 + 1e-15)
 }
 
@@ -330,24 +322,27 @@ test "tuning allows for the largest and smallest effects" {
 
 test "effects may scale dropout by up to exp(705), either way, whatever the rate" {
   sign = each(1.0, -1.0)
-  effect = Effect { trait: "dose", ratio: 1.0.exp() }
+  effect = Effect { trait: "x", ratio: 1.0.exp() }
   plan = Plan { end: :after(2.0), dropout: Dropout { rate: each(0.0, 1e300), effects: [effect] } }
-  expect Study(dosed(becomes(sign * 704.9, age: 1.0)), plan) succeeds
-  expect Study(dosed(becomes(sign * 705.1, age: 1.0)), plan) fails :too_large(
+  expect Study(cohort_of(history: becomes(sign * 704.9, age: 1.0)), plan) succeeds
+  expect Study(cohort_of(history: becomes(sign * 705.1, age: 1.0)), plan) fails :too_large(
     "the effect of the traits on dropout"
   )
 }
 
 test "an effect isn't too large before entry, from the study's end on, or while it's not in force" {
-  huge = Effect { trait: "dose", ratio: 1e300 }
+  huge = Effect { trait: "x", ratio: 1e300 }
   plan = Plan { entry: :uniform(1.0, 2.0), end: :at_age(7.3) }
   outside = History {
     initial: 9.0,
     changes: [Change { age: 1.0, value: 0.0 }, Change { age: 7.3, value: 9.0 }],
   }
 
-  expect Study(dosed(outside, 100), with_effects(plan, [huge])) succeeds
-  expect Study(dosed(outside), with_effects(Plan { ..plan, entry: :at(1.0) }, [huge])) succeeds
+  expect Study(cohort_of(history: outside, count: 100), with_effects(plan, [huge])) succeeds
+  expect Study(
+    cohort_of(history: outside),
+    with_effects(Plan { ..plan, entry: :at(1.0) }, [huge]),
+  ) succeeds
 
   effects: List<Effect> = each(
     [Effect { ..huge, from: 3.2 }],
@@ -355,18 +350,13 @@ test "an effect isn't too large before entry, from the study's end on, or while 
     [huge, Effect { ..huge, ratio: 1e-300 }],
   )
 
-  cohort = dosed(History { initial: 9.0 }, 100)
+  cohort = cohort_of(history: History { initial: 9.0 }, count: 100)
   expect Study(cohort, with_effects(Plan { ..plan, end: :after(3.2) }, effects)) succeeds
 }
 
 test "only the effects on a subject that enters can be too large" {
-  model = Model {
-    causes: [Cause { name: "death", hazard: step(1.0, before: 0.0, after: 1e9) }],
-    traits: [Trait { name: "dose", source: :given([becomes(9.0, age: 3.0)]) }],
-  }
-
-  cohort = model.draw(1, seed: 4)
-  plan = with_effects(Plan { end: :after(5.0) }, [Effect { trait: "dose", ratio: 1e300 }])
+  cohort = cohort_of(step_at(1.0), becomes(9.0, age: 3.0))
+  plan = with_effects(Plan { end: :after(5.0) }, [Effect { trait: "x", ratio: 1e300 }])
   expect Study(cohort, plan) fails :too_large(_)
   expect Study(cohort, Plan { ..plan, entry: :at(2.0) }).left_out == 1
 }

@@ -4,17 +4,9 @@ import lifetimes {
   Cause, Cohort, Dropout, Effect, Hazard, History, Model, Plan, Point, Points, Study, Trait,
 }
 import math
+import ./helpers { cohort_of, step_at }
 
-// Each subject has this value of the trait "dose" all its life.
-fn drawn(
-  take hazard: Hazard,
-  take effects: List<Effect>,
-  dose: F64 = 1.0,
-  count: Size = 3,
-) -> Cohort {
-  trait = Trait { name: "dose", source: :given(List.filled(count, History { initial: dose })) }
-  Model { causes: [Cause { name: "a", hazard, effects }], traits: [trait] }.draw(count, seed: 1)
-}
+const exposed = History { initial: 1.0 }
 
 fn lives(cohort: Cohort) -> List<F64> { cohort.subjects.map(subject => subject.lifetime()) }
 
@@ -24,11 +16,11 @@ fn expect_lives(cohort: Cohort, ages: [F64]) {
 
 test "an instant of high risk ends lives, and lengthens none" {
   hazard = Hazard.log_logistic(shape: 0.3, median: 1.0)
-  instant = Effect { trait: "dose", ratio: 1e20, from: 1.03, until: 1.0300000000000002 }
-  plain = drawn(hazard, [])
+  instant = Effect { trait: "x", ratio: 1e20, from: 1.03, until: 1.0300000000000002 }
+  plain = cohort_of(hazard, count: 3)
   expect_lives(plain, [0.012151, 42.152401, 233.462927])
-  expect_lives(drawn(hazard, [instant]), [0.012151, 1.03, 1.03])
-  for id, life in lives(drawn(hazard, [Effect { ..instant, ratio: 1e14 }])) {
+  expect_lives(cohort_of(hazard, exposed, [instant], count: 3), [0.012151, 1.03, 1.03])
+  for id, life in lives(cohort_of(hazard, exposed, [Effect { ..instant, ratio: 1e14 }], count: 3)) {
     expect life <= lives(plain)[id]
   }
 }
@@ -62,10 +54,10 @@ test "a short effect adds just its share of risk, to a cause or to dropout" (
   from = 1.0 + F64(place) / 1000.0
   until = from + (from.nextafter(9.0) - from).ldexp(doublings)
   (hazard, height) = each_curve((from + until) / 2.0)
-  effect = Effect { trait: "dose", ratio: 1.0 + 0.5 / height / (until - from), from, until }
+  effect = Effect { trait: "x", ratio: 1.0 + 0.5 / height / (until - from), from, until }
 
-  plain = lives(drawn(hazard, [], count: 10))
-  for id, life in lives(drawn(hazard, [effect], count: 10)) {
+  plain = lives(cohort_of(hazard, count: 10))
+  for id, life in lives(cohort_of(hazard, exposed, [effect], count: 10)) {
     expect life <= plain[id] * (1.0 + 1e-12)
 
     left = hazard.accumulated(plain[id]) - 0.5
@@ -74,37 +66,41 @@ test "a short effect adds just its share of risk, to a cause or to dropout" (
   }
 
   dropout = Dropout { rate: 1.0, curve: hazard, effects: [effect] }
-  study = Study(drawn(:constant(0.0), []), Plan { end: :after(9.0), dropout })
+  study = Study(cohort_of(history: exposed), Plan { end: :after(9.0), dropout })
   expect study.chance_of_staying(0, 6.0).is_near((-hazard.accumulated(6.0) - 0.5).exp(), 1e-9)
 }
 
 test "a steep curve that's scaled far down strikes where it should" {
   hazard = Hazard.gompertz(rate: 1e-10, growth: 1.0)
-  effect = Effect { trait: "dose", ratio: 1.0.exp() }
-  expect_lives(drawn(hazard, [effect], dose: -680.0), [701.582377, 703.365303, 703.621311])
-  expect_lives(drawn(hazard, [effect], dose: -690.0), [711.582377, 713.365303, 713.621311])
+  effect = Effect { trait: "x", ratio: 1.0.exp() }
+  expect_lives(cohort_of(hazard, History { initial: -680.0 }, [effect], count: 3), [
+    701.582377, 703.365303, 703.621311,
+  ])
+  expect_lives(cohort_of(hazard, History { initial: -690.0 }, [effect], count: 3), [
+    711.582377, 713.365303, 713.621311,
+  ])
 }
 
 test "a sum that fades is scaled back up" {
-  steps = Hazard.steps([Point { age: 0.0, rate: 1e20 }, Point { age: 1.0, rate: 1e-20 }])
-  cohort = drawn(:sum([:constant(0.0), steps]), [
-    Effect { trait: "dose", ratio: 1e-40, until: 1.0 },
-    Effect { trait: "dose", ratio: 1e20, from: 1.0 },
-  ])
+  hazard = Hazard.sum([:constant(0.0), step_at(1.0, before: 1e20, after: 1e-20)])
+  effects: List<Effect> = [
+    Effect { trait: "x", ratio: 1e-40, until: 1.0 },
+    Effect { trait: "x", ratio: 1e20, from: 1.0 },
+  ]
 
-  expect_lives(cohort, [1.236106, 2.404179, 2.813865])
+  expect_lives(cohort_of(hazard, exposed, effects, count: 3), [1.236106, 2.404179, 2.813865])
 }
 
 test "dropout can be tuned on a curve that overflows" {
   // Everyone fails at 760, when the curve's area is exp(760). The effect takes off exp(-700).
-  wall = Hazard.steps([Point { age: 0.0, rate: 0.0 }, Point { age: 760.0, rate: 1e300 }])
-  effect = Effect { trait: "dose", ratio: (-700.0).exp() }
+  cohort = cohort_of(step_at(760.0, after: 1e300), exposed, count: 1000)
+  effect = Effect { trait: "x", ratio: (-700.0).exp() }
   plan = Plan {
     end: :after(800.0),
     dropout: Dropout { curve: :gompertz(1.0, 1.0), effects: [effect] },
   }
 
-  study = Study.tuned(drawn(wall, [], count: 1000), plan, 0.5)
+  study = Study.tuned(cohort, plan, 0.5)
   expect study.unfinished() == 500
   expect study.plan.dropout.rate.ln().is_near(2.0.ln().ln() - 60.0, 0.2)
 }

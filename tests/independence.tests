@@ -4,6 +4,7 @@
 
 import lifetimes { Cause, Cohort, Dropout, Hazard, Inspections, Model, Plan, Point, Study, Trait }
 import ../common/statistics { are_independent, quarters }
+import ./helpers { step_at }
 
 const count = 2000
 
@@ -12,14 +13,10 @@ data Column { name: Text, quarters: List<Int> }
 
 fn column(name: Str, values: [F64]) -> Column { Column { name, quarters: quarters(values) } }
 
-fn risk_from(age: F64, rate: F64) -> Hazard {
-  :steps([Point { age: 0.0, rate: 0.0 }, Point { age, rate }])
-}
-
 // Nobody fails before 100, so a study sees every subject's entry, dropout and inspections.
 fn long_lived(cause: Str, seed: Int) -> Cohort {
   model = Model {
-    causes: [Cause { name: cause, hazard: risk_from(100.0, 1.0) }],
+    causes: [Cause { name: cause, hazard: step_at(100.0, after: 1.0) }],
     traits: [
       Trait { name: "size", source: :uniform(0.0, 1.0) },
       Trait { name: "wear", source: :uniform(0.0, 1.0) },
@@ -57,7 +54,11 @@ fn plan_columns(seed: Int, replicate: Int) -> List<Column> {
 
   for due in [1.0, 2.0] {
     // Everyone leaves just after this inspection, and so is last seen at it unless it's missed.
-    leaving = Plan { ..plan, dropout: Dropout { rate: 1.0, curve: risk_from(due + 0.5, 1e300) } }
+    leaving = Plan {
+      ..plan,
+      dropout: Dropout { rate: 1.0, curve: step_at(due + 0.5, after: 1e300) },
+    }
+
     jittered = Plan { ..leaving, inspections: Inspections { period: 1.0, jitter: 0.4 } }
     patchy = Plan { ..leaving, inspections: Inspections { period: 1.0, missed: 0.5 } }
     were_missed = stays(cohort, patchy).map(stay => if stay < due - 0.5 { 1.0 } else { 0.0 })

@@ -4,10 +4,7 @@ import lifetimes {
   Cause, Change, Cohort, Dropout, Effect, Hazard, History, Inspections, Model, Plan, Point, Problem,
   Record, Study, Trait,
 }
-
-fn sudden(time: F64) -> Hazard {
-  :steps([Point { age: 0.0, rate: 0.0 }, Point { age: time, rate: 1e9 }])
-}
+import ./helpers { cohort_of, step_at }
 
 fn history(initial: F64, changes: [(F64, F64)]) -> History {
   History { initial, changes: changes.map(((age, value)) => Change { age, value }) }
@@ -16,15 +13,8 @@ fn history(initial: F64, changes: [(F64, F64)]) -> History {
 const scores =
   history(1.0, [(0.5, 2.0), (1.2, 3.0), (1.7, 2.0), (2.4, 5.0), (3.0, 6.0), (4.2, 7.0)])
 
-// It fails just after 4.5.
-fn one_subject() -> Cohort {
-  model = Model {
-    causes: [Cause { name: "wear", hazard: sudden(4.5) }],
-    traits: [Trait { name: "score", source: :given([scores]) }],
-  }
-
-  model.draw(1, seed: 1)
-}
+// One subject, which fails just after 4.5.
+const scored = cohort_of(step_at(4.5), scores, cause: "wear", trait: "score")
 
 const yearly = Plan {
   entry: :at(1.0),
@@ -33,10 +23,10 @@ const yearly = Plan {
   measured: ["score"],
 }
 
-fn record_by(plan: Plan) -> Record { Study(one_subject(), plan).records[0] }
+fn record_by(plan: Plan) -> Record { Study(scored, plan).records[0] }
 
 test "a measured trait has its value at entry, and the readings that differ" {
-  study = Study(one_subject(), yearly)
+  study = Study(scored, yearly)
   expect study.records[0].outcome == :failed_between(4.0, 5.0, 0)
   expect study.records[0].traits == [history(2.0, [(3.0, 6.0)])]
   expect lifetimes.observed_csv(study).ends_with("score\n0,1,4,5,failed_between,wear,2\n")
@@ -44,16 +34,15 @@ test "a measured trait has its value at entry, and the readings that differ" {
 }
 
 test "a trait that isn't listed keeps its exact ages" {
-  expect lifetimes.observed_changes_csv(Study(one_subject(), Plan { ..yearly, measured: [] }))
-    == """
-      id,trait,age,value
-      0,score,1.2,3
-      0,score,1.7,2
-      0,score,2.4,5
-      0,score,3,6
-      0,score,4.2,7
+  expect lifetimes.observed_changes_csv(Study(scored, Plan { ..yearly, measured: [] })) == """
+    id,trait,age,value
+    0,score,1.2,3
+    0,score,1.7,2
+    0,score,2.4,5
+    0,score,3,6
+    0,score,4.2,7
 
-      """
+    """
 }
 
 test "the closing inspection reads a trait" {
@@ -62,7 +51,7 @@ test "the closing inspection reads a trait" {
 }
 
 test "nothing is read after a subject has left" {
-  record = record_by(Plan { ..yearly, dropout: Dropout { rate: 1.0, curve: sudden(1.5) } })
+  record = record_by(Plan { ..yearly, dropout: Dropout { rate: 1.0, curve: step_at(1.5) } })
   expect record.outcome == :dropped_out(2.0) and record.traits == [history(2.0, [])]
 }
 
@@ -132,11 +121,7 @@ test "a plan that misuses a trait is refused, by tuning too" {
   )
 
   is_tuned = each(false, true)
-  _ = (if is_tuned {
-    Study.tuned(one_subject(), plan, 0.0)
-  } else {
-    Study(one_subject(), plan)
-  }) catch e {
+  _ = (if is_tuned { Study.tuned(scored, plan, 0.0) } else { Study(scored, plan) }) catch e {
     expect e == problem
     return
   }
@@ -146,11 +131,11 @@ test "a plan that misuses a trait is refused, by tuning too" {
 
 test "an effect that's only too large after the study's end is accepted" {
   plan = Plan { ..too_strong, end: :at_age(4.0) }
-  expect Study(one_subject(), plan) succeeds
-  expect Study.tuned(one_subject(), plan, 1.0) succeeds
+  expect Study(scored, plan) succeeds
+  expect Study.tuned(scored, plan, 1.0) succeeds
 }
 
 test "a subject that's left out has no chance of staying" {
-  study = Study(one_subject(), Plan { ..yearly, entry: :at(6.0) })
+  study = Study(scored, Plan { ..yearly, entry: :at(6.0) })
   expect study.chance_of_staying(0, 7.0) fails :no_record(0)
 }

@@ -3,6 +3,7 @@
 import lifetimes { Cause, Dropout, Effect, Hazard, Model, Plan, Point, Study, Trait }
 import math
 import random
+import ./helpers { step_at }
 
 // Returns ln of the area from birth, by the textbook's formulas in logarithms. A drawn curve has
 // two points here, and is zero at the first.
@@ -57,15 +58,14 @@ fn any_curve(edit rng: random.Rng, kind: Int, age: F64) -> Hazard {
   size = between(edit rng, -740.0, 705.0).exp()
   other = between(edit rng, -700.0, 700.0).exp()
   shape = between(edit rng, -3.0, 1.0).exp()
-  zero = Point { age: 0.0, rate: 0.0 }
   match kind {
     0 => :constant(size)
     1 => :weibull(shape, size)
     2 => :gompertz(size, between(edit rng, 1.0, 2000.0) / age)
     3 => :log_logistic(shape, size)
     4 => :log_normal(size, 20.0 * shape)
-    5 => :steps([zero, Point { age: age / 2.0, rate: size }])
-    6 => :lines([zero, Point { age: other, rate: size }])
+    5 => step_at(age / 2.0, after: size)
+    6 => :lines([Point { age: 0.0, rate: 0.0 }, Point { age: other, rate: size }])
     else => :sum([any_curve(edit rng, rng.below(7), age), any_curve(edit rng, rng.below(7), age)])
   }
 }

@@ -4,18 +4,7 @@ import lifetimes {
   Cause, Change, Decimals, Dropout, Effect, Hazard, History, Inspections, Model, Plan, Point,
   Precision, Study, Trait,
 }
-
-fn wall_at(age: F64, rate: F64 = 1e9) -> Hazard {
-  :steps([Point { age: 0.0, rate: 0.0 }, Point { age, rate }])
-}
-
-fn study_of(take hazard: Hazard, plan: Plan) -> Study {
-  Study(Model { causes: [Cause { name: "a", hazard }] }.draw(1, seed: 1), plan)
-}
-
-fn row_of(study: Study, ages: Precision = :all_digits) -> Text {
-  lifetimes.observed_csv(study, ages).lines()[1]
-}
+import ./helpers { becomes, cohort_of, row_of, step_at }
 
 fn inspected(period: F64, entry: F64 = 0.0) -> Plan {
   Plan { entry: :at(entry), end: :after(5.0), inspections: Inspections { period } }
@@ -23,35 +12,30 @@ fn inspected(period: F64, entry: F64 = 0.0) -> Plan {
 
 test "a failure lies between the inspections that were due, rounded or not" {
   (hazard, plan, ages) = each(
-    (wall_at(0.25), inspected(0.1), "0.2,0.3"),
-    (wall_at(1.0), inspected(0.3), "0.9,1.2"),
-    (wall_at(1.25), inspected(0.1, entry: 1.1), "1.2,1.3"),
-    (wall_at(0.3, rate: 1e300), inspected(0.1), "0.3,0.4"),
+    (step_at(0.25), inspected(0.1), "0.2,0.3"),
+    (step_at(1.0), inspected(0.3), "0.9,1.2"),
+    (step_at(1.25), inspected(0.1, entry: 1.1), "1.2,1.3"),
+    (step_at(0.3, after: 1e300), inspected(0.1), "0.3,0.4"),
   )
 
-  row = row_of(study_of(hazard, plan), each(:all_digits, :decimals(1)))
+  row = row_of(Study(cohort_of(hazard), plan), each(:all_digits, :decimals(1)))
   expect row.ends_with(",{ages},failed_between,a")
 }
 
 test "a period with more decimals is added in floats" {
-  expect row_of(study_of(wall_at(0.9), inspected(1.0 / 3.0)))
+  expect row_of(Study(cohort_of(step_at(0.9)), inspected(1.0 / 3.0)))
     == "0,0,0.6666666666666666,1,failed_between,a"
 }
 
 test "a survivor outlasts the study at the age when it was due to end" {
-  study = study_of(:constant(0.0), Plan { entry: :at(1.0), end: :after(0.36) })
+  study = Study(cohort_of(), Plan { entry: :at(1.0), end: :after(0.36) })
   expect row_of(study) == "0,1,1.36,Inf,outlasted,"
   expect row_of(study, :decimals(2)) == "0,1.00,1.36,Inf,outlasted,"
 }
 
 test "a change at the very age of an inspection is read there" {
-  history = History { initial: 0.0, changes: [Change { age: 0.9, value: 1.0 }] }
-  model = Model {
-    causes: [Cause { name: "a", hazard: :constant(0.0) }],
-    traits: [Trait { name: "score", source: :given([history]) }],
-  }
-
-  study = Study(model.draw(1, seed: 1), Plan { ..inspected(0.3), measured: ["score"] })
+  history = becomes(1.0, age: 0.9)
+  study = Study(cohort_of(history: history), Plan { ..inspected(0.3), measured: ["x"] })
   expect study.records[0].traits == [history]
 }
 
@@ -59,12 +43,7 @@ test "a change at the very age of an inspection is read there" {
 fn expect_read_at(ages: [F64], plan: Plan) {
   changes = List.filled_by(ages.size, at => Change { age: ages[at], value: F64(at + 1) })
   history = History { initial: 0.0, changes }
-  model = Model {
-    causes: [Cause { name: "a", hazard: :constant(0.0) }],
-    traits: [Trait { name: "score", source: :given([history]) }],
-  }
-
-  record = Study(model.draw(1, seed: 1), Plan { ..plan, measured: ["score"] }).records[0]
+  record = Study(cohort_of(history: history), Plan { ..plan, measured: ["x"] }).records[0]
   expect record.traits == [history] and record.outcome == :outlasted(ages[ages.size - 1])
 }
 
@@ -92,8 +71,11 @@ test "each inspection and the end are at the sum on paper, at any age under a mi
 }
 
 test "a study that ends at a million or later is on paper until then" {
-  study =
-    study_of(wall_at(0.25), Plan { ..inspected(0.1), end: :after(each(1e6, 1e12, 1e6 + 0.1)) })
+  study = Study(cohort_of(step_at(0.25)), Plan {
+    ..inspected(0.1),
+    end: :after(each(1e6, 1e12, 1e6 + 0.1)),
+  })
+
   expect study.records[0].outcome == :failed_between(0.2, 0.3, 0)
 }
 
@@ -129,18 +111,13 @@ test "dropout that begins at an inspection or at the end comes after it" (
   begins = F64.from_decimal(count * period, -2)
   age = F64.from_decimal(entry + count * period, -2)
   dropout = each(
-    Dropout { rate: 1.0, curve: wall_at(begins, rate: 1e300) },
-    Dropout { rate: 1e-100, effects: [Effect { trait: "dose", ratio: 1e300, from: begins }] },
+    Dropout { rate: 1.0, curve: step_at(begins, after: 1e300) },
+    Dropout { rate: 1e-100, effects: [Effect { trait: "x", ratio: 1e300, from: begins }] },
   )
-
-  model = Model {
-    causes: [Cause { name: "a", hazard: :constant(0.0) }],
-    traits: [Trait { name: "dose", source: :chance(1.0) }],
-  }
 
   inspections = Inspections { period: F64.from_decimal(period, -2) }
   plan = Plan { entry: :at(F64.from_decimal(entry, -2)), end: :after(begins), dropout, inspections }
-  cohort = model.draw(1, seed: 1)
+  cohort = cohort_of(history: History { initial: 1.0 })
   expect Study(cohort, plan).records[0].outcome == :outlasted(age)
 
   longer = Study(cohort, Plan { ..plan, end: :after(9999.0) })
@@ -148,6 +125,6 @@ test "dropout that begins at an inspection or at the end comes after it" (
   expect longer.chance_of_staying(0, age) == 1.0
 
   // An effect that's never in force during the study can't be too large.
-  late = Effect { trait: "dose", ratio: 1e308, from: begins }
+  late = Effect { trait: "x", ratio: 1e308, from: begins }
   expect Study(cohort, Plan { ..plan, dropout: Dropout { effects: [late] } }) succeeds
 }

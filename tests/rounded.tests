@@ -7,30 +7,13 @@ import lifetimes {
 }
 import sim
 import tasks
+import ./helpers { cohort_of, number, row_of, step_at }
 
-fn sudden_at(age: F64, rate: F64 = 1e9) -> Hazard {
-  :steps([Point { age: 0.0, rate: 0.0 }, Point { age, rate }])
-}
+// Rounding has to leave this trait's value alone.
+const load = History { initial: 0.123456 }
 
-fn one_subject(take hazard: Hazard = sudden_at(4.5), take changes: List<Change> = []) -> Model {
-  Model {
-    causes: [Cause { name: "wear", hazard }],
-    traits: [Trait { name: "load", source: :given([History { initial: 0.123456, changes }]) }],
-  }
-}
-
-fn study_of(model: Model, plan: Plan) -> Study { Study(model.draw(1, seed: 0), plan) }
-
-// Returns the only row of the observed table.
-fn row_of(study: Study, decimals: Decimals) -> Text {
-  [header, row] = observed_csv(study, :decimals(decimals)).lines() else panic("there's one row")
-  expect header == "id,entry,lower,upper,outcome,cause,load"
-  row
-}
-
-fn number(cell: Str) -> F64 {
-  if cell == "Inf" { F64.infinity() } else { cell.to_float() else panic("{cell} isn't a number") }
-}
+// One subject, which fails just after 4.5.
+const worn = cohort_of(step_at(4.5), load)
 
 const yearly = Plan {
   entry: :at(1.0),
@@ -41,57 +24,64 @@ const yearly = Plan {
 const watched = Plan { entry: :at(1.2341), end: :at_age(10.0) }
 
 test "round ages are written with just the decimals that were asked for" {
-  study = study_of(one_subject(), yearly)
-  expect row_of(study, 2) == "0,1.00,4.00,5.00,failed_between,wear,0.123456"
-  expect row_of(study, 0) == "0,1,4,5,failed_between,wear,0.123456"
+  study = Study(worn, yearly)
+  expect row_of(study, :decimals(2)) == "0,1.00,4.00,5.00,failed_between,a,0.123456"
+  expect row_of(study, :decimals(0)) == "0,1,4,5,failed_between,a,0.123456"
 }
 
 test "long ages are rounded" {
-  study = study_of(one_subject(), Plan { ..watched, inspections: Inspections { period: 1.6669 } })
-  expect row_of(study, 2) == "0,1.23,2.90,4.57,failed_between,wear,0.123456"
-  expect row_of(study, 1) == "0,1.2,2.9,4.6,failed_between,wear,0.123456"
+  study = Study(worn, Plan { ..watched, inspections: Inspections { period: 1.6669 } })
+  expect row_of(study, :decimals(2)) == "0,1.23,2.90,4.57,failed_between,a,0.123456"
+  expect row_of(study, :decimals(1)) == "0,1.2,2.9,4.6,failed_between,a,0.123456"
 }
 
 test "an unfinished case still has an upper of Inf" {
-  expect row_of(study_of(one_subject(), Plan { ..watched, end: :at_age(3.14159) }), 2)
+  expect row_of(Study(worn, Plan { ..watched, end: :at_age(3.14159) }), :decimals(2))
     == "0,1.23,3.14,Inf,outlasted,,0.123456"
 
-  dropout = Dropout { rate: 1.0, curve: sudden_at(2.0) }
-  expect row_of(study_of(one_subject(), Plan { ..watched, dropout }), 2)
+  dropout = Dropout { rate: 1.0, curve: step_at(2.0) }
+  expect row_of(Study(worn, Plan { ..watched, dropout }), :decimals(2))
     == "0,1.23,3.23,Inf,dropped_out,,0.123456"
 }
 
 test "small and large ages have no exponent" {
-  study = study_of(one_subject(:constant(0.0)), Plan { entry: :at(1e-7), end: :at_age(1e21) })
-  expect row_of(study, 3) == "0,0.000,1000000000000000000000.000,Inf,outlasted,,0.123456"
-  expect row_of(study, 9).starts_with("0,0.000000100,")
+  study = Study(cohort_of(:constant(0.0), load), Plan { entry: :at(1e-7), end: :at_age(1e21) })
+  expect row_of(study, :decimals(3)) == "0,0.000,1000000000000000000000.000,Inf,outlasted,,0.123456"
+  expect row_of(study, :decimals(9)).starts_with("0,0.000000100,")
 }
 
 test "an interval keeps a lifetime that rounding to the nearest would leave out" {
-  expect row_of(study_of(one_subject(sudden_at(3.7)), Plan { ..yearly, entry: :at(1.6) }), 0)
-    == "0,1,3,5,failed_between,wear,0.123456"
-  expect row_of(study_of(one_subject(sudden_at(4.2)), Plan { ..yearly, entry: :at(1.4) }), 0)
-    == "0,1,3,5,failed_between,wear,0.123456"
-  expect row_of(study_of(one_subject(sudden_at(4.9)), Plan { ..watched, end: :at_age(4.8) }), 0)
-    == "0,1,4,Inf,outlasted,,0.123456"
+  expect row_of(
+    Study(cohort_of(step_at(3.7), load), Plan { ..yearly, entry: :at(1.6) }),
+    :decimals(0),
+  ) == "0,1,3,5,failed_between,a,0.123456"
+  expect row_of(
+    Study(cohort_of(step_at(4.2), load), Plan { ..yearly, entry: :at(1.4) }),
+    :decimals(0),
+  ) == "0,1,3,5,failed_between,a,0.123456"
+  expect row_of(
+    Study(cohort_of(step_at(4.9), load), Plan { ..watched, end: :at_age(4.8) }),
+    :decimals(0),
+  ) == "0,1,4,Inf,outlasted,,0.123456"
 }
 
 test "an inspection that's a float past a round age is rounded up, as a lifetime may be there" {
-  model = one_subject(sudden_at(0.3, rate: 1e300))
-  expect model.draw(1, seed: 0).subjects[0].lifetime() == 0.30000000000000004
+  cohort = cohort_of(step_at(0.3, after: 1e300), load)
+  expect cohort.subjects[0].lifetime() == 0.30000000000000004
   plan = Plan { end: :at_age(1.0), inspections: Inspections { period: 0.1 } }
-  expect row_of(study_of(model, plan), 1) == "0,0.0,0.3,0.4,failed_between,wear,0.123456"
+  expect row_of(Study(cohort, plan), :decimals(1)) == "0,0.0,0.3,0.4,failed_between,a,0.123456"
 
   // This plan's ages aren't added on paper.
-  study = study_of(model, Plan { ..plan, end: :at_age(2.0 / 3.0) })
-  expect row_of(study, 1) == "0,0.0,0.2,0.4,failed_between,wear,0.123456"
+  study = Study(cohort, Plan { ..plan, end: :at_age(2.0 / 3.0) })
+  expect row_of(study, :decimals(1)) == "0,0.0,0.2,0.4,failed_between,a,0.123456"
 }
 
 test "an exact failure lies between lower and upper, which are equal only if it's round" {
-  expect row_of(study_of(one_subject(), watched), 2) == "0,1.23,4.50,4.51,failed_at,wear,0.123456"
+  expect row_of(Study(worn, watched), :decimals(2)) == "0,1.23,4.50,4.51,failed_at,a,0.123456"
 
-  at_the_very_age = one_subject(sudden_at(4.5.nextafter(0.0), rate: 1e300))
-  expect row_of(study_of(at_the_very_age, watched), 2) == "0,1.23,4.50,4.50,failed_at,wear,0.123456"
+  at_the_very_age = cohort_of(step_at(4.5.nextafter(0.0), after: 1e300), load)
+  expect row_of(Study(at_the_very_age, watched), :decimals(2))
+    == "0,1.23,4.50,4.50,failed_at,a,0.123456"
 }
 
 test "a whole study whose ages need no more decimals keeps every value" {
@@ -115,7 +105,7 @@ test "a whole study whose ages need no more decimals keeps every value" {
 }
 
 test "neither table can be had with -1 or 10 decimals" {
-  study = study_of(one_subject(), yearly)
+  study = Study(worn, yearly)
   count = each(-1..=10)
   expect (Decimals.of(count) is none) == (count == -1 or count == 10)
   if count == -1 or count == 10 {
@@ -128,11 +118,11 @@ test "neither table can be had with -1 or 10 decimals" {
 }
 
 test "a rounded table refuses the names that an unrounded one does" {
-  clash = Model { ..one_subject(), traits: [Trait { name: "entry", source: :chance(0.5) }] }
-  expect observed_csv(study_of(clash, yearly), :decimals(2)) fails :column_taken("entry")
+  clash = cohort_of(step_at(4.5), load, trait: "entry")
+  expect observed_csv(Study(clash, yearly), :decimals(2)) fails :column_taken("entry")
 
-  unnamed = Model { ..one_subject(), causes: [Cause { name: "", hazard: sudden_at(4.5) }] }
-  expect observed_csv(study_of(unnamed, yearly), :decimals(2)) fails :unnamed_cause
+  unnamed = cohort_of(step_at(4.5), load, cause: "")
+  expect observed_csv(Study(unnamed, yearly), :decimals(2)) fails :unnamed_cause
 }
 
 // Returns a cohort and a study with every kind of random age, in this unit of time.
@@ -204,14 +194,14 @@ test "changes that come to have the same age both stay, and the true table isn't
     Change { age: 3.1, value: 0.987654 },
   ]
 
-  cohort = one_subject(changes: changes).draw(1, seed: 0)
+  cohort = cohort_of(step_at(4.5), History { ..load, changes })
   header = "id,trait,age,value\n"
   expect observed_changes_csv(Study(cohort, yearly), :decimals(2))
-    == header + "0,load,2.00,2\n0,load,2.00,3\n0,load,3.10,0.987654\n"
-  expect observed_changes_csv(Study(cohort, Plan { ..yearly, measured: ["load"] }), :decimals(2))
-    == header + "0,load,3.00,3\n0,load,4.00,0.987654\n"
+    == header + "0,x,2.00,2\n0,x,2.00,3\n0,x,3.10,0.987654\n"
+  expect observed_changes_csv(Study(cohort, Plan { ..yearly, measured: ["x"] }), :decimals(2))
+    == header + "0,x,3.00,3\n0,x,4.00,0.987654\n"
   expect lifetimes.true_changes_csv(cohort)
-    == header + "0,load,2.0012,2\n0,load,2.0034,3\n0,load,3.1,0.987654\n"
+    == header + "0,x,2.0012,2\n0,x,2.0034,3\n0,x,3.1,0.987654\n"
 }
 
 test "a change just after entry or just before the end stays within its subject's row" {
@@ -221,10 +211,13 @@ test "a change just after entry or just before the end stays within its subject'
     Change { age: 3.148, value: 3.0 },
   ]
 
-  study = study_of(one_subject(changes: changes), Plan { entry: :at(1.237), end: :at_age(3.149) })
-  expect row_of(study, 2) == "0,1.23,3.14,Inf,outlasted,,1"
-  expect observed_changes_csv(study, :decimals(2))
-    == "id,trait,age,value\n0,load,1.23,2\n0,load,3.14,3\n"
+  study = Study(cohort_of(step_at(4.5), History { ..load, changes }), Plan {
+    entry: :at(1.237),
+    end: :at_age(3.149),
+  })
+
+  expect row_of(study, :decimals(2)) == "0,1.23,3.14,Inf,outlasted,,1"
+  expect observed_changes_csv(study, :decimals(2)) == "id,trait,age,value\n0,x,1.23,2\n0,x,3.14,3\n"
 }
 
 test "a rounded change has a close age, from its subject's entry to its last age" {

@@ -5,15 +5,12 @@ import lifetimes {
   Cause, Change, Dropout, Effect, Finite, History, Inspections, Model, Plan, Point, Positive, Study,
   Trait,
 }
+import ./helpers { becomes, cohort_of, number, step_at }
 
 // This strikes the moment that the trait becomes 1, and otherwise never, whatever the seed.
 fn set_off_by(name: Str, trait: Str) -> Cause {
-  hazard = lifetimes.Hazard.steps([Point { age: 0.0, rate: 1e-100 }, Point { age: 9.0, rate: 0.0 }])
+  hazard = step_at(9.0, before: 1e-100, after: 0.0)
   Cause { name, hazard, effects: [Effect { trait, ratio: 1e200 }] }
-}
-
-fn on_from(age: F64) -> History {
-  History { initial: 0.0, changes: [Change { age, value: 1.0 }] }
 }
 
 const off = History { initial: 0.0 }
@@ -21,9 +18,18 @@ const off = History { initial: 0.0 }
 const scripted = Model {
   causes: [set_off_by("wear", "worn"), set_off_by("shock", "struck")],
   traits: [
-    Trait { name: "worn", source: :given([on_from(1.0), on_from(3.5), off, on_from(5.0)]) },
-    Trait { name: "struck", source: :given([off, on_from(3.0), off, on_from(7.0)]) },
-    Trait { name: "oiled", source: :given([off, on_from(0.0), on_from(8.0), on_from(2.0)]) },
+    Trait {
+      name: "worn",
+      source: :given([becomes(1.0, age: 1.0), becomes(1.0, age: 3.5), off, becomes(1.0, age: 5.0)]),
+    },
+    Trait {
+      name: "struck",
+      source: :given([off, becomes(1.0, age: 3.0), off, becomes(1.0, age: 7.0)]),
+    },
+    Trait {
+      name: "oiled",
+      source: :given([off, becomes(1.0, age: 0.0), becomes(1.0, age: 8.0), becomes(1.0, age: 2.0)]),
+    },
   ],
 }
 
@@ -98,10 +104,6 @@ const pumps = Model {
   ],
 }
 
-fn number(cell: Str) -> F64 {
-  if cell == "Inf" { F64.infinity() } else { cell.to_float() else panic("{cell} isn't a number") }
-}
-
 test "the observed table reads back exactly, and joins to the true one by id" {
   inspections: Inspections? = each(none, Inspections { period: 0.7, jitter: 0.2, missed: 0.2 })
   dropout = Dropout { rate: 0.2 }
@@ -138,12 +140,7 @@ test "a trait's values and ages are written with all their digits" (
   second: Finite,
 ) {
   history = History { initial: first, changes: [Change { age, value: second }] }
-  model = Model {
-    causes: [Cause { name: "nothing", hazard: :constant(0.0) }],
-    traits: [Trait { name: "dose", source: :given([history]) }],
-  }
-
-  cohort = model.draw(1, seed: 0)
+  cohort = cohort_of(history: history)
   study = Study(cohort, Plan { end: :at_age(age) })
   for table in [lifetimes.true_csv(cohort), lifetimes.observed_csv(study)] {
     row = csv.rows(table, ',')[1]

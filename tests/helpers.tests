@@ -1,0 +1,45 @@
+// What the tests of the whole package share.
+
+import lifetimes {
+  Cause, Change, Cohort, Dropout, Effect, Finite, Hazard, History, Model, Plan, Point, Precision,
+  Study, Trait,
+}
+
+// By default the step is so high that it strikes just after this age, whatever the seed.
+pub fn step_at(age: F64, before: F64 = 0.0, after: F64 = 1e9) -> Hazard {
+  :steps([Point { age: 0.0, rate: before }, Point { age, rate: after }])
+}
+
+// The history of a trait that's 0 until this age.
+pub fn becomes(value: Finite, age: F64) -> History {
+  History { initial: 0.0, changes: [Change { age, value }] }
+}
+
+// Draws subjects with one cause, which by default never strikes. If there's a history, they all
+// have it as their one trait.
+pub fn cohort_of(
+  hazard: Hazard = :constant(0.0),
+  history: History? = none,
+  effects: [Effect] = [],
+  count: Size = 1,
+  cause: Str = "a",
+  trait: Str = "x",
+) -> Cohort {
+  var model = Model { causes: [Cause { name: cause, hazard, effects }] }
+  if history is some(own) {
+    model.traits.push(Trait { name: trait, source: :given(List.filled(count, own)) })
+  }
+
+  model.draw(count, seed: 1)
+}
+
+// Returns the only row of the observed table.
+pub fn row_of(study: Study, ages: Precision = :all_digits) -> Text {
+  [header, row] = lifetimes.observed_csv(study, ages).lines() else panic("there's one row")
+  expect header == (["id,entry,lower,upper,outcome,cause"] + study.trait_names).join(",")
+  row
+}
+
+pub fn number(cell: Str) -> F64 {
+  if cell == "Inf" { F64.infinity() } else { cell.to_float() else panic("{cell} isn't a number") }
+}
