@@ -1,5 +1,5 @@
 import ../common/statistics { is_share_near }
-import ../tests/helpers { step_at }
+import ../tests/helpers { expect_tunable, step_at }
 import ../truth/cause { Cause }
 import ../truth/cohort { Model }
 import ../truth/hazard { Hazard }
@@ -122,25 +122,8 @@ test "tuning reaches what any rate can, and refuses the rest with that range" (
   }
 
   cohort = lamps.draw(20, seed)
-  full = Study(cohort, plan)
-  if full.records.is_empty() { return }
-
-  size = F64(full.records.size)
-  fewest = full.unfinished()
-  most = Study(cohort, plan.with_dropout_rate(1e300)).unfinished()
-  for count in 0..=full.records.size {
-    if fewest <= count <= most {
-      expect Study.tuned(cohort, plan, F64(count) / size).unfinished() == count
-      continue
-    }
-
-    _ = Study.tuned(cohort, plan, F64(count) / size) catch problem {
-      expect problem == :share_out_of_reach(F64(fewest) / size, F64(most) / size)
-      continue
-    }
-
-    panic("the share was accepted")
-  }
+  if Study(cohort, plan).records.is_empty() { return }
+  _ = expect_tunable(cohort, plan, highest_rate: 1e300)
 }
 
 test "an empty table has no share" {

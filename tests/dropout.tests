@@ -5,7 +5,7 @@ import lifetimes {
   Study, Trait,
 }
 import ../common/statistics { fits, is_share_near }
-import ./helpers { becomes, cohort_of, step_at }
+import ./helpers { becomes, cohort_of, expect_tunable, step_at }
 
 const never_fails = Cause { name: "nothing", hazard: :constant(0.0) }
 
@@ -281,34 +281,11 @@ test "a subject that's sent away by a change in a trait leaves no earlier than t
     .all(record => 0.7 <= record.outcome.lower() < 0.7 + 1e-15)
 }
 
-// Expects tuning to reach each count that any rate can, and to refuse the rest with that range.
-fn expect_tunable(cohort: Cohort, plan: Plan) {
-  full = Study(cohort, Plan { ..plan, dropout: Dropout {} })
-  size = F64(full.records.size)
-  fewest = full.unfinished()
-  highest = Dropout { ..plan.dropout, rate: F64.max_value() }
-  most = Study(cohort, Plan { ..plan, dropout: highest }).unfinished()
-  expect most > fewest
-
-  for count in 0..=full.records.size {
-    study = Study.tuned(cohort, plan, F64(count) / size) catch problem {
-      expect not (fewest <= count <= most)
-      expect problem == :share_out_of_reach(F64(fewest) / size, F64(most) / size)
-      continue
-    }
-
-    expect study.unfinished() == count and study == Study(cohort, study.plan)
-    expect study.plan
-      == Plan { ..plan, dropout: Dropout { ..plan.dropout, rate: study.plan.dropout.rate } }
-  }
-}
-
 test "tuning with effects reaches what any rate can, and refuses the rest with that range" {
   inspections: Inspections? = each(none, Inspections { period: 0.5, missed: 0.2 })
-  expect_tunable(
-    patients.draw(50, seed: 3),
-    on_curve(Plan { ..staggered, inspections }, each_curve()),
-  )
+  plan = on_curve(Plan { ..staggered, inspections }, each_curve())
+  hideable = expect_tunable(patients.draw(50, seed: 3), plan)
+  expect hideable > 0
 }
 
 test "tuning allows for the largest and smallest effects" {
@@ -317,7 +294,8 @@ test "tuning allows for the largest and smallest effects" {
   model = Model { ..arms, causes: [Cause { name: "death", hazard: :constant(1.0) }] }
   effect = Effect { trait: "arm", ratio: value.exp() }
   dropout = Dropout { curve: :constant(curve), effects: [effect] }
-  expect_tunable(model.draw(50, seed: each(0..4)), Plan { end: :after(3.0), dropout })
+  hideable = expect_tunable(model.draw(50, seed: each(0..4)), Plan { end: :after(3.0), dropout })
+  expect hideable > 0
 }
 
 test "effects may scale dropout by up to exp(705), either way, whatever the rate" {

@@ -43,3 +43,28 @@ pub fn row_of(study: Study, ages: Precision = :all_digits) -> Text {
 pub fn number(cell: Str) -> F64 {
   if cell == "Inf" { F64.infinity() } else { cell.to_float() else panic("{cell} isn't a number") }
 }
+
+// Expects tuning to reach each count that a rate up to the highest can, and to refuse the rest with
+// that range. Returns how many failures dropout can hide.
+pub fn expect_tunable(cohort: Cohort, plan: Plan, highest_rate: F64 = F64.max_value()) -> Int {
+  full = Study(cohort, Plan { ..plan, dropout: Dropout {} })
+  size = F64(full.records.size)
+  fewest = full.unfinished()
+  highest = Dropout { ..plan.dropout, rate: highest_rate }
+  most = Study(cohort, Plan { ..plan, dropout: highest }).unfinished()
+
+  for count in 0..=full.records.size {
+    study = Study.tuned(cohort, plan, F64(count) / size) catch problem {
+      expect not (fewest <= count <= most)
+      expect problem == :share_out_of_reach(F64(fewest) / size, F64(most) / size)
+      continue
+    }
+
+    expect fewest <= count <= most
+    expect study.unfinished() == count and study == Study(cohort, study.plan)
+    expect study.plan
+      == Plan { ..plan, dropout: Dropout { ..plan.dropout, rate: study.plan.dropout.rate } }
+  }
+
+  most - fewest
+}
