@@ -1,4 +1,4 @@
-import ./tests/helpers { cohort_of, step_at }
+import ./test/helpers { cohort_of, step_at }
 
 // A step this steep puts the failure at the very next float, whatever the seed.
 const at_five = step_at(5.0, after: 1e300)

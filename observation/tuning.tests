@@ -1,5 +1,5 @@
 import ../common/statistics { is_share_near }
-import ../tests/helpers { expect_tunable, step_at }
+import ../test/helpers { expect_tunable, step_at }
 import ../truth/cause { Cause }
 import ../truth/cohort { Model }
 import ../truth/hazard { Hazard }
