@@ -275,4 +275,4 @@ Only tested:
 - That tuning finds a rate when there is one, and otherwise gives the range that's possible.
 - How the time grows with the points in a curve and with the number of effects, by test/scaling.sh.
 - Which models are refused, and that seeds repeat. What a seed draws is pinned by the two examples'
-  tests, and by a few lifetimes in test/sizes.tests and test/extremes.tests.
+  tests, and by a few lifetimes in test/.

@@ -1,17 +1,13 @@
 // Dropout that depends on traits, and the true chance of staying.
 
 import lifetimes {
-  Cause, Change, Cohort, Dropout, Effect, Finite, Hazard, History, Inspections, Model, Plan, Point,
-  Study, Trait,
+  Cause, Change, Cohort, Dropout, Effect, Hazard, History, Inspections, Model, Plan, Point, Study,
+  Trait,
 }
-import ../common/statistics { fits, is_share_near }
-import ./helpers { becomes, cohort_of, expect_tunable, step_at }
+import ../common/statistics { fits }
+import ./helpers { becomes, cohort_of, expect_tunable, exposed, step_at, with_effects }
 
 const never_fails = Cause { name: "nothing", hazard: :constant(0.0) }
-
-fn with_effects(plan: Plan, take effects: List<Effect>) -> Plan {
-  Plan { ..plan, dropout: Dropout { ..plan.dropout, effects } }
-}
 
 const arms = Model { causes: [never_fails], traits: [Trait { name: "arm", source: :chance(0.5) }] }
 
@@ -215,41 +211,6 @@ test "a subject that leaves just after an age is sure to stay to that age, whate
   }
 }
 
-test "a rate may make up for the largest and smallest effects" {
-  // The risk by the end is 1, though it can't be worked out in just any order.
-  (rate, ratio, time) = each((1e-310, 1e306, 1e4), (1e302, 1e-306, 1e4))
-  dropout = Dropout { rate, effects: [Effect { trait: "x", ratio }] }
-  study = Study(cohort_of(history: History { initial: 1.0 }, count: 2000), Plan {
-    end: :after(time),
-    dropout,
-  })
-
-  expect study.chance_of_staying(0, time).is_near((-1.0).exp(), 1e-9)
-  expect is_share_near(study.records.count(r => r.outcome is :outlasted(_)), 2000, (-1.0).exp())
-}
-
-test "no risk is under zero, even where a curve's area rounds downward under a huge effect" {
-  curve = each(Hazard.log_normal(median: 1.0, sigma: 3.0), :log_logistic(shape: 0.3, median: 1.0))
-  cohort = cohort_of(history: History { initial: 1.0 })
-  for tick in 1..1000 {
-    from = F64(tick) / 7.0
-    var until = from
-    for _ in 0..9 {
-      until = until.nextafter(999.0)
-      effects: List<Effect> = [
-        Effect { trait: "x", ratio: 1e-300, until: from },
-        Effect { trait: "x", ratio: 1e100, from, until },
-      ]
-
-      dropout = Dropout { rate: 1e9, curve, effects }
-      study = Study(cohort, Plan { end: :after(999.0), dropout })
-      expect study.chance_of_staying(0, until) <= 1.0
-      expect study.chance_of_staying(0, 999.0) == 0.0
-      expect study.records[0].outcome is :dropped_out(_)
-    }
-  }
-}
-
 test "only a subject with a record has a chance of staying" {
   study = Study(patients.draw(30, seed: 8), staggered)
   expect study.left_out > 0
@@ -270,7 +231,7 @@ test "a huge effect that starts as the curve stops sends nobody away, whatever t
   }
 
   plan = Plan { entry: :uniform(0.0, 9.0), end: :after(1.0), dropout }
-  expect Study(cohort_of(history: History { initial: 1.0 }, count: 200), plan).records
+  expect Study(cohort_of(history: exposed, count: 200), plan).records
     .all(record => record.outcome is :outlasted(_))
 }
 

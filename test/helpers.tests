@@ -15,6 +15,9 @@ pub fn becomes(value: Finite, age: F64) -> History {
   History { initial: 0.0, changes: [Change { age, value }] }
 }
 
+// The history of a trait that's 1 all its life.
+pub const exposed = History { initial: 1.0 }
+
 // Draws subjects with one cause, which by default never strikes. If there's a history, they all
 // have it as their one trait.
 pub fn cohort_of(
@@ -33,6 +36,10 @@ pub fn cohort_of(
   model.draw(count, seed: 1)
 }
 
+pub fn with_effects(plan: Plan, take effects: List<Effect>) -> Plan {
+  Plan { ..plan, dropout: Dropout { ..plan.dropout, effects } }
+}
+
 // Returns the only row of the observed table.
 pub fn row_of(study: Study, ages: Precision = :all_digits) -> Text {
   [header, row] = lifetimes.observed_csv(study, ages).lines() else panic("there's one row")
@@ -42,6 +49,12 @@ pub fn row_of(study: Study, ages: Precision = :all_digits) -> Text {
 
 pub fn number(cell: Str) -> F64 {
   if cell == "Inf" { F64.infinity() } else { cell.to_float() else panic("{cell} isn't a number") }
+}
+
+pub fn lives(cohort: Cohort) -> List<F64> { cohort.subjects.map(subject => subject.lifetime()) }
+
+pub fn expect_lives(cohort: Cohort, ages: [F64]) {
+  for id, life in lives(cohort) { expect life.is_near(ages[id], 5e-7) }
 }
 
 // Expects tuning to reach each count that a rate up to the highest can, and to refuse the rest with

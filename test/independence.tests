@@ -2,7 +2,7 @@
 // copy of another, so these tests read them all back from cohorts and studies, and compare them.
 // They pin no numbers, and hold however the seeds are derived.
 
-import lifetimes { Cause, Cohort, Dropout, Hazard, Inspections, Model, Plan, Point, Study, Trait }
+import lifetimes { Cause, Cohort, Dropout, Inspections, Model, Plan, Study, Trait }
 import ../common/statistics { are_independent, quarters }
 import ./helpers { step_at }
 

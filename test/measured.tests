@@ -1,10 +1,9 @@
 // Traits that a study only reads at inspections.
 
 import lifetimes {
-  Cause, Change, Cohort, Dropout, Effect, Hazard, History, Inspections, Model, Plan, Point, Problem,
-  Record, Study, Trait,
+  Cause, Change, Dropout, Effect, History, Inspections, Model, Plan, Problem, Record, Study, Trait,
 }
-import ./helpers { cohort_of, step_at }
+import ./helpers { cohort_of, step_at, with_effects }
 
 fn history(initial: F64, changes: [(F64, F64)]) -> History {
   History { initial, changes: changes.map(((age, value)) => Change { age, value }) }
@@ -99,19 +98,15 @@ test "measuring a trait changes nothing else, and dropout still goes by its true
   }
 }
 
-fn with_effect(take effect: Effect) -> Plan {
-  Plan { ..yearly, dropout: Dropout { effects: [effect] } }
-}
-
-const too_strong = with_effect(Effect { trait: "score", ratio: 1e50 })
+const too_strong = with_effects(yearly, [Effect { trait: "score", ratio: 1e50 }])
 
 test "a plan that misuses a trait is refused, by tuning too" {
   (plan, problem): (Plan, Problem) = each(
-    (with_effect(Effect { trait: "scar", ratio: 2.0 }), :unknown_trait("scar")),
+    (with_effects(yearly, [Effect { trait: "scar", ratio: 2.0 }]), :unknown_trait("scar")),
     (Plan { ..yearly, hidden: ["scar"] }, :unknown_listed_trait("scar")),
     (Plan { ..yearly, measured: ["scar"] }, :unknown_listed_trait("scar")),
     (
-      with_effect(Effect { trait: "score", ratio: 2.0, from: 3.0, until: 2.0 }),
+      with_effects(yearly, [Effect { trait: "score", ratio: 2.0, from: 3.0, until: 2.0 }]),
       :empty_range("the effect of score on dropout"),
     ),
     (Plan { ..yearly, hidden: ["score"] }, :listed_twice("score")),

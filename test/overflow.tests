@@ -1,9 +1,11 @@
-// Curves whose formulas pass the largest or the smallest float on the way to an ordinary risk.
+// Curves, effects and rates so large or small that a float overflows or underflows on the way to an
+// ordinary risk.
 
-import lifetimes { Cause, Dropout, Effect, Hazard, Model, Plan, Point, Study, Trait }
+import lifetimes { Cause, Dropout, Effect, Hazard, History, Model, Plan, Point, Study, Trait }
 import math
 import random
-import ./helpers { step_at }
+import ../common/statistics { is_share_near }
+import ./helpers { cohort_of, expect_lives, exposed, step_at }
 
 // Returns ln of the area from birth, by the textbook's formulas in logarithms. A drawn curve has
 // two points here, and is zero at the first.
@@ -155,4 +157,49 @@ test "a curve that fades past the smallest float can be scaled back up" {
   tolerance = life_in(model_of(:constant(1.0)), 1)
   life = life_in(model_of(:gompertz(rate: 1e290, growth: -1.0), effects), 1)
   expect life.is_near(800.0 - (-tolerance / 20.0).log1p(), 1e-9)
+}
+
+test "a steep curve that's scaled far down strikes where it should" {
+  hazard = Hazard.gompertz(rate: 1e-10, growth: 1.0)
+  effect = Effect { trait: "x", ratio: 1.0.exp() }
+  expect_lives(cohort_of(hazard, History { initial: -680.0 }, [effect], count: 3), [
+    701.582377, 703.365303, 703.621311,
+  ])
+  expect_lives(cohort_of(hazard, History { initial: -690.0 }, [effect], count: 3), [
+    711.582377, 713.365303, 713.621311,
+  ])
+}
+
+test "a sum that fades is scaled back up" {
+  hazard = Hazard.sum([:constant(0.0), step_at(1.0, before: 1e20, after: 1e-20)])
+  effects: List<Effect> = [
+    Effect { trait: "x", ratio: 1e-40, until: 1.0 },
+    Effect { trait: "x", ratio: 1e20, from: 1.0 },
+  ]
+
+  expect_lives(cohort_of(hazard, exposed, effects, count: 3), [1.236106, 2.404179, 2.813865])
+}
+
+test "a rate may make up for the largest and smallest effects" {
+  // The risk by the end is 1, though it can't be worked out in just any order.
+  (rate, ratio, time) = each((1e-310, 1e306, 1e4), (1e302, 1e-306, 1e4))
+  dropout = Dropout { rate, effects: [Effect { trait: "x", ratio }] }
+  study = Study(cohort_of(history: exposed, count: 2000), Plan { end: :after(time), dropout })
+
+  expect study.chance_of_staying(0, time).is_near((-1.0).exp(), 1e-9)
+  expect is_share_near(study.records.count(r => r.outcome is :outlasted(_)), 2000, (-1.0).exp())
+}
+
+test "dropout can be tuned on a curve that overflows" {
+  // Everyone fails at 760, when the curve's area is exp(760). The effect takes off exp(-700).
+  cohort = cohort_of(step_at(760.0, after: 1e300), exposed, count: 1000)
+  effect = Effect { trait: "x", ratio: (-700.0).exp() }
+  plan = Plan {
+    end: :after(800.0),
+    dropout: Dropout { curve: :gompertz(1.0, 1.0), effects: [effect] },
+  }
+
+  study = Study.tuned(cohort, plan, 0.5)
+  expect study.unfinished() == 500
+  expect study.plan.dropout.rate.ln().is_near(2.0.ln().ln() - 60.0, 0.2)
 }

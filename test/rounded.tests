@@ -2,7 +2,7 @@
 
 import csv
 import lifetimes {
-  Cause, Change, Decimals, Dropout, Hazard, History, Inspections, Model, Plan, Point, Study, Trait,
+  Cause, Change, Decimals, Dropout, History, Inspections, Model, Plan, Study, Trait,
   observed_changes_csv, observed_csv,
 }
 import sim

@@ -1,11 +1,55 @@
-// The CSV tables as a reader gets them, with several subjects, causes and traits.
+// The CSV tables as a reader gets them, with all their digits.
 
 import csv
 import lifetimes {
-  Cause, Change, Dropout, Effect, Finite, History, Inspections, Model, Plan, Point, Positive, Study,
-  Trait,
+  Cause, Change, Dropout, Effect, Finite, Hazard, History, Inspections, Model, Plan, Positive,
+  Study, Trait, observed_changes_csv, observed_csv, staying_csv, true_changes_csv, true_csv,
 }
 import ./helpers { becomes, cohort_of, number, step_at }
+
+// A step this steep puts the failure at the very next float, whatever the seed.
+const at_five = step_at(5.0, after: 1e300)
+
+const dose = History {
+  initial: 1.0,
+  changes: [
+    Change { age: 1.0, value: 2.0 },
+    Change { age: 3.0, value: 0.5 },
+    Change { age: 9.0, value: 0.0 },
+  ],
+}
+
+const failing = cohort_of(at_five, dose, cause: "wear, tear", trait: "dose")
+const lasting = cohort_of(history: dose, trait: "dose")
+
+test "the true tables have the lifetime, the cause and every change" {
+  expect true_csv(failing) == "id,lifetime,cause,dose\n0,5.000000000000001,\"wear, tear\",1\n"
+  expect true_csv(lasting) == "id,lifetime,cause,dose\n0,Inf,,1\n"
+  expect true_changes_csv(failing) == "id,trait,age,value\n0,dose,1,2\n0,dose,3,0.5\n0,dose,9,0\n"
+}
+
+test "the observed tables have only what the study saw" {
+  header = "id,entry,lower,upper,outcome,cause,dose\n"
+  plan = Plan { entry: :at(1.0), end: :after(20.0), inspections: Inspections { period: 3.0 } }
+  seen = Study(failing, plan)
+  expect observed_csv(seen) == header + "0,1,4,7,failed_between,\"wear, tear\",2\n"
+  expect observed_changes_csv(seen) == "id,trait,age,value\n0,dose,3,0.5\n"
+  expect observed_csv(Study(lasting, plan)) == header + "0,1,21,Inf,outlasted,,2\n"
+  expect observed_csv(Study(failing, Plan { ..plan, entry: :at(6.0) })) == header
+}
+
+test "a trait can't take a column's name" {
+  expect true_csv(cohort_of(at_five, dose, trait: "lifetime")) fails :column_taken("lifetime")
+  expect observed_csv(Study(cohort_of(at_five, dose, trait: "entry"), Plan {
+    end: :after(1.0),
+  })) fails :column_taken("entry")
+}
+
+test "a cause with no name can't be written" {
+  truth = cohort_of(at_five, cause: "")
+  expect true_csv(truth) fails :unnamed_cause
+  expect observed_csv(Study(truth, Plan { end: :after(9.0) })) fails :unnamed_cause
+}
 
 // This strikes the moment that the trait becomes 1, and otherwise never, whatever the seed.
 fn set_off_by(name: Str, trait: Str) -> Cause {
@@ -35,7 +79,7 @@ const scripted = Model {
 
 test "the true tables name each subject's own cause and traits" {
   cohort = scripted.draw(4, seed: 0)
-  expect lifetimes.true_csv(cohort) == """
+  expect true_csv(cohort) == """
     id,lifetime,cause,worn,struck,oiled
     0,1.0000000000000002,wear,0,0,0
     1,3.0000000000000004,shock,0,0,1
@@ -44,7 +88,7 @@ test "the true tables name each subject's own cause and traits" {
 
     """
 
-  expect lifetimes.true_changes_csv(cohort) == """
+  expect true_changes_csv(cohort) == """
     id,trait,age,value
     0,worn,1,1
     1,worn,3.5,1
@@ -60,7 +104,7 @@ test "the true tables name each subject's own cause and traits" {
 test "the observed tables keep the ids when a subject is left out" {
   plan = Plan { entry: :at(2.0), end: :at_age(8.0), inspections: Inspections { period: 2.0 } }
   study = Study(scripted.draw(4, seed: 0), plan)
-  expect lifetimes.observed_csv(study) == """
+  expect observed_csv(study) == """
     id,entry,lower,upper,outcome,cause,worn,struck,oiled
     1,2,2,4,failed_between,shock,0,0,1
     2,2,8,Inf,outlasted,,0,0,0
@@ -69,7 +113,7 @@ test "the observed tables keep the ids when a subject is left out" {
     """
 
   // Subject 1 is worn after it fails, but before the inspection that finds it.
-  expect lifetimes.observed_changes_csv(study) == """
+  expect observed_changes_csv(study) == """
     id,trait,age,value
     1,worn,3.5,1
     1,struck,3,1
@@ -84,7 +128,7 @@ test "the staying table has each record's chance at the last age in its outcome"
   inspections = Inspections { period: 2.0 }
   plan = Plan { entry: :at(2.0), end: :at_age(8.0), dropout, inspections }
   study = Study(scripted.draw(4, seed: 0), plan)
-  rows = csv.rows(lifetimes.staying_csv(study), ',')
+  rows = csv.rows(staying_csv(study), ',')
   expect rows[0] == ["id", "staying"] and rows.size == 4
   for (id, age, risk) in [(1, 4.0, 6e-6), (2, 8.0, 6e-6), (3, 6.0, 12e-6)] {
     expect rows[id][0] == "{id}" and number(rows[id][1]) == study.chance_of_staying(id, age)
@@ -109,8 +153,8 @@ test "the observed table reads back exactly, and joins to the true one by id" {
   dropout = Dropout { rate: 0.2 }
   cohort = pumps.draw(300, seed: 1)
   study = Study(cohort, Plan { entry: :uniform(0.0, 3.0), end: :after(3.0), dropout, inspections })
-  true_rows = csv.rows(lifetimes.true_csv(cohort), ',')[1..]
-  rows = csv.rows(lifetimes.observed_csv(study), ',')[1..]
+  true_rows = csv.rows(true_csv(cohort), ',')[1..]
+  rows = csv.rows(observed_csv(study), ',')[1..]
   expect study.left_out > 0 and rows.size + study.left_out == true_rows.size
 
   for at, row in rows {
@@ -142,29 +186,25 @@ test "a trait's values and ages are written with all their digits" (
   history = History { initial: first, changes: [Change { age, value: second }] }
   cohort = cohort_of(history: history)
   study = Study(cohort, Plan { end: :at_age(age) })
-  for table in [lifetimes.true_csv(cohort), lifetimes.observed_csv(study)] {
+  for table in [true_csv(cohort), observed_csv(study)] {
     row = csv.rows(table, ',')[1]
     expect number(row[row.size - 1]) == first
   }
 
-  for table in [lifetimes.true_changes_csv(cohort), lifetimes.observed_changes_csv(study)] {
+  for table in [true_changes_csv(cohort), observed_changes_csv(study)] {
     expect csv.rows(table, ',')[1][2..].map(cell => number(cell)) == [F64(age), F64(second)]
   }
 }
 
 test "a table's cause cells tell each cause from the other, and from none" (a: Text, b: Text) {
   if a == b { return }
-  hazard = lifetimes.Hazard.gompertz(rate: 0.5, growth: -1.0)
+  hazard = Hazard.gompertz(rate: 0.5, growth: -1.0)
   cohort =
     Model { causes: [Cause { name: a, hazard }, Cause { name: b, hazard }] }.draw(60, seed: 1)
   study = Study(cohort, Plan { end: :after(99.0) })
 
   is_true = each(true, false)
-  table = (if is_true {
-    lifetimes.true_csv(cohort)
-  } else {
-    lifetimes.observed_csv(study)
-  }) catch _ {
+  table = (if is_true { true_csv(cohort) } else { observed_csv(study) }) catch _ {
     expect a == "" or b == ""
     return
   }

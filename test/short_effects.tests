@@ -1,18 +1,8 @@
-// Effects and curves at the limits of what a float can hold.
+// Effects that last so short a time that subtracting two areas would lose their risk.
 
-import lifetimes {
-  Cause, Cohort, Dropout, Effect, Hazard, History, Model, Plan, Point, Points, Study, Trait,
-}
+import lifetimes { Dropout, Effect, Hazard, Plan, Point, Points, Study }
 import math
-import ./helpers { cohort_of, step_at }
-
-const exposed = History { initial: 1.0 }
-
-fn lives(cohort: Cohort) -> List<F64> { cohort.subjects.map(subject => subject.lifetime()) }
-
-fn expect_lives(cohort: Cohort, ages: [F64]) {
-  for id, life in lives(cohort) { expect life.is_near(ages[id], 5e-7) }
-}
+import ./helpers { cohort_of, expect_lives, exposed, lives }
 
 test "an instant of high risk ends lives, and lengthens none" {
   hazard = Hazard.log_logistic(shape: 0.3, median: 1.0)
@@ -70,37 +60,24 @@ test "a short effect adds just its share of risk, to a cause or to dropout" (
   expect study.chance_of_staying(0, 6.0).is_near((-hazard.accumulated(6.0) - 0.5).exp(), 1e-9)
 }
 
-test "a steep curve that's scaled far down strikes where it should" {
-  hazard = Hazard.gompertz(rate: 1e-10, growth: 1.0)
-  effect = Effect { trait: "x", ratio: 1.0.exp() }
-  expect_lives(cohort_of(hazard, History { initial: -680.0 }, [effect], count: 3), [
-    701.582377, 703.365303, 703.621311,
-  ])
-  expect_lives(cohort_of(hazard, History { initial: -690.0 }, [effect], count: 3), [
-    711.582377, 713.365303, 713.621311,
-  ])
-}
+test "no risk is under zero, even where a curve's area rounds downward under a huge effect" {
+  curve = each(Hazard.log_normal(median: 1.0, sigma: 3.0), :log_logistic(shape: 0.3, median: 1.0))
+  cohort = cohort_of(history: exposed)
+  for tick in 1..1000 {
+    from = F64(tick) / 7.0
+    var until = from
+    for _ in 0..9 {
+      until = until.nextafter(999.0)
+      effects: List<Effect> = [
+        Effect { trait: "x", ratio: 1e-300, until: from },
+        Effect { trait: "x", ratio: 1e100, from, until },
+      ]
 
-test "a sum that fades is scaled back up" {
-  hazard = Hazard.sum([:constant(0.0), step_at(1.0, before: 1e20, after: 1e-20)])
-  effects: List<Effect> = [
-    Effect { trait: "x", ratio: 1e-40, until: 1.0 },
-    Effect { trait: "x", ratio: 1e20, from: 1.0 },
-  ]
-
-  expect_lives(cohort_of(hazard, exposed, effects, count: 3), [1.236106, 2.404179, 2.813865])
-}
-
-test "dropout can be tuned on a curve that overflows" {
-  // Everyone fails at 760, when the curve's area is exp(760). The effect takes off exp(-700).
-  cohort = cohort_of(step_at(760.0, after: 1e300), exposed, count: 1000)
-  effect = Effect { trait: "x", ratio: (-700.0).exp() }
-  plan = Plan {
-    end: :after(800.0),
-    dropout: Dropout { curve: :gompertz(1.0, 1.0), effects: [effect] },
+      dropout = Dropout { rate: 1e9, curve, effects }
+      study = Study(cohort, Plan { end: :after(999.0), dropout })
+      expect study.chance_of_staying(0, until) <= 1.0
+      expect study.chance_of_staying(0, 999.0) == 0.0
+      expect study.records[0].outcome is :dropped_out(_)
+    }
   }
-
-  study = Study.tuned(cohort, plan, 0.5)
-  expect study.unfinished() == 500
-  expect study.plan.dropout.rate.ln().is_near(2.0.ln().ln() - 60.0, 0.2)
 }
