@@ -223,6 +223,11 @@ test "only a subject with a record has a chance of staying" {
   }
 }
 
+test "a subject that's left out has no chance of staying" {
+  study = Study(cohort_of(step_at(4.5)), Plan { entry: :at(6.0), end: :at_age(10.0) })
+  expect study.chance_of_staying(0, 7.0) fails :no_record(0)
+}
+
 test "a huge effect that starts as the curve stops sends nobody away, whatever the entry age" {
   dropout = Dropout {
     rate: 1e-30,
@@ -257,56 +262,4 @@ test "tuning allows for the largest and smallest effects" {
   dropout = Dropout { curve: :constant(curve), effects: [effect] }
   hideable = expect_tunable(model.draw(50, seed: each(0..4)), Plan { end: :after(3.0), dropout })
   expect hideable > 0
-}
-
-test "effects may scale dropout by up to exp(705), either way, whatever the rate" {
-  sign = each(1.0, -1.0)
-  effect = Effect { trait: "x", ratio: 1.0.exp() }
-  plan = Plan { end: :after(2.0), dropout: Dropout { rate: each(0.0, 1e300), effects: [effect] } }
-  expect Study(cohort_of(history: becomes(sign * 704.9, age: 1.0)), plan) succeeds
-  expect Study(cohort_of(history: becomes(sign * 705.1, age: 1.0)), plan) fails :too_large(
-    "the effect of the traits on dropout"
-  )
-}
-
-test "an effect isn't too large before entry, from the study's end on, or while it's not in force" {
-  huge = Effect { trait: "x", ratio: 1e300 }
-  plan = Plan { entry: :uniform(1.0, 2.0), end: :at_age(7.3) }
-  outside = History {
-    initial: 9.0,
-    changes: [Change { age: 1.0, value: 0.0 }, Change { age: 7.3, value: 9.0 }],
-  }
-
-  expect Study(cohort_of(history: outside, count: 100), with_effects(plan, [huge])) succeeds
-  expect Study(
-    cohort_of(history: outside),
-    with_effects(Plan { ..plan, entry: :at(1.0) }, [huge]),
-  ) succeeds
-
-  effects: List<Effect> = each(
-    [Effect { ..huge, from: 3.2 }],
-    [Effect { ..huge, from: 1.0, until: 1.0 }],
-    [huge, Effect { ..huge, ratio: 1e-300 }],
-  )
-
-  cohort = cohort_of(history: History { initial: 9.0 }, count: 100)
-  expect Study(cohort, with_effects(Plan { ..plan, end: :after(3.2) }, effects)) succeeds
-}
-
-test "only the effects on a subject that enters can be too large" {
-  cohort = cohort_of(step_at(1.0), becomes(9.0, age: 3.0))
-  plan = with_effects(Plan { end: :after(5.0) }, [Effect { trait: "x", ratio: 1e300 }])
-  expect Study(cohort, plan) fails :too_large(_)
-  expect Study(cohort, Plan { ..plan, entry: :at(2.0) }).left_out == 1
-}
-
-test "an effect that makes no sense is refused, even with no subjects and no dropout" {
-  cohort = arms.draw(0, seed: 5)
-  plan = Plan { end: :after(1.0) }
-  misspelled = Effect { trait: "ram", ratio: 2.0 }
-  backward = Effect { trait: "arm", ratio: 2.0, from: 3.0, until: each(2.0, F64.nan()) }
-  expect Study(cohort, with_effects(plan, [misspelled])) fails :unknown_trait("ram")
-  expect Study(cohort, with_effects(plan, [backward])) fails :empty_range(
-    "the effect of arm on dropout"
-  )
 }

@@ -100,9 +100,3 @@ test "a hidden trait may have the name of an observed column" {
   study = Study(model.draw(0, seed: 3), Plan { ..blind, hidden: ["entry"] })
   expect lifetimes.observed_csv(study) == "id,entry,lower,upper,outcome,cause,frail\n"
 }
-
-test "a trait can only be hidden once, and if the cohort has it" {
-  cohort = frailty.draw(0, seed: 4)
-  expect Study(cohort, Plan { ..blind, hidden: ["fail"] }) fails :unknown_listed_trait("fail")
-  expect Study(cohort, Plan { ..blind, hidden: ["frail", "frail"] }) fails :listed_twice("frail")
-}

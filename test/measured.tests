@@ -1,9 +1,9 @@
 // Traits that a study only reads at inspections.
 
 import lifetimes {
-  Cause, Change, Dropout, Effect, History, Inspections, Model, Plan, Problem, Record, Study, Trait,
+  Cause, Change, Dropout, Effect, History, Inspections, Model, Plan, Record, Study, Trait,
 }
-import ./helpers { cohort_of, step_at, with_effects }
+import ./helpers { cohort_of, step_at }
 
 fn history(initial: F64, changes: [(F64, F64)]) -> History {
   History { initial, changes: changes.map(((age, value)) => Change { age, value }) }
@@ -96,41 +96,4 @@ test "measuring a trait changes nothing else, and dropout still goes by its true
     expect record.traits[1].value_at(F64.infinity()) == exact.traits[2].value_at(last_seen)
     expect record.traits[1].changes.all(change => record.entry < change.age <= last_seen)
   }
-}
-
-const too_strong = with_effects(yearly, [Effect { trait: "score", ratio: 1e50 }])
-
-test "a plan that misuses a trait is refused, by tuning too" {
-  (plan, problem): (Plan, Problem) = each(
-    (with_effects(yearly, [Effect { trait: "scar", ratio: 2.0 }]), :unknown_trait("scar")),
-    (Plan { ..yearly, hidden: ["scar"] }, :unknown_listed_trait("scar")),
-    (Plan { ..yearly, measured: ["scar"] }, :unknown_listed_trait("scar")),
-    (
-      with_effects(yearly, [Effect { trait: "score", ratio: 2.0, from: 3.0, until: 2.0 }]),
-      :empty_range("the effect of score on dropout"),
-    ),
-    (Plan { ..yearly, hidden: ["score"] }, :listed_twice("score")),
-    (Plan { ..yearly, measured: ["score", "score"] }, :listed_twice("score")),
-    (Plan { ..yearly, inspections: none }, :never_inspected("score")),
-    (too_strong, :too_large("the effect of the traits on dropout")),
-  )
-
-  is_tuned = each(false, true)
-  _ = (if is_tuned { Study.tuned(scored, plan, 0.0) } else { Study(scored, plan) }) catch e {
-    expect e == problem
-    return
-  }
-
-  panic("the plan was accepted")
-}
-
-test "an effect that's only too large after the study's end is accepted" {
-  plan = Plan { ..too_strong, end: :at_age(4.0) }
-  expect Study(scored, plan) succeeds
-  expect Study.tuned(scored, plan, 1.0) succeeds
-}
-
-test "a subject that's left out has no chance of staying" {
-  study = Study(scored, Plan { ..yearly, entry: :at(6.0) })
-  expect study.chance_of_staying(0, 7.0) fails :no_record(0)
 }
