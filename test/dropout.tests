@@ -228,6 +228,16 @@ test "a subject that's left out has no chance of staying" {
   expect study.chance_of_staying(0, 7.0) fails :no_record(0)
 }
 
+// An effect with a ratio of 1 isn't quite the same as none, so neither can stand in for the other.
+test "a stay that's too short for a float is 0 with no effects, and one float with any" {
+  dropout = Dropout { rate: 1e300, curve: :constant(1e300) }
+  plan = Plan { end: :after(5.0), dropout }
+  cohort = cohort_of(history: exposed)
+  expect Study(cohort, plan).records[0].outcome == :dropped_out(0.0)
+  expect Study(cohort, with_effects(plan, [Effect { trait: "x", ratio: 1.0 }])).records[0].outcome
+    == :dropped_out(5e-324)
+}
+
 test "a huge effect that starts as the curve stops sends nobody away, whatever the entry age" {
   dropout = Dropout {
     rate: 1e-30,

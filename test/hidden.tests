@@ -91,6 +91,11 @@ test "hiding traits takes them out of a study, and changes nothing else" (seed: 
       .map(row => row[..6] + kept.map(at => row[6 + at]))
 }
 
+test "studies are equal wherever a hidden trait is listed in the model" {
+  moved = Model { ..patients, traits: [1, 0, 2].map(at => patients.traits[at]) }
+  expect Study(moved.draw(20, seed: 1), blind) == Study(patients.draw(20, seed: 1), blind)
+}
+
 test "a hidden trait may have the name of an observed column" {
   model = Model {
     ..frailty,

@@ -93,6 +93,26 @@ test "any other plan's ages are added in floats" {
   expect_read_at(ages, plan)
 }
 
+test "a plan is on paper as a whole or not at all, and only :at is a fixed entry" {
+  plan = each(
+    Plan { entry: :at(1.0), end: :after(0.36), inspections: Inspections { period: 1.0 / 3.0 } },
+    Plan { entry: :uniform(1.0, 1.0), end: :after(0.36) },
+  )
+
+  expect row_of(Study(cohort_of(), plan)) == "0,1,1.3599999999999999,Inf,outlasted,"
+}
+
+test "a reading and an effect on dropout go by the same ages on paper" {
+  dropout = Dropout { rate: 0.01, effects: [Effect { trait: "x", ratio: 3.0 }] }
+  plan = Plan { ..inspected(0.1, entry: 1.1), end: :after(0.6), dropout, measured: ["x"] }
+  study = Study(cohort_of(history: becomes(1.0, age: 1.4)), plan)
+  expect row_of(study) == "0,1.1,1.7,Inf,outlasted,,0"
+  expect lifetimes.observed_changes_csv(study) == "id,trait,age,value\n0,x,1.4,1\n"
+  for (age, risk) in [(1.4, 0.003), (1.7, 0.012), (9.0, 0.012)] {
+    expect study.chance_of_staying(0, age).is_near((-risk).exp(), 1e-15)
+  }
+}
+
 test "a random age of entry isn't on paper" {
   expect_read_at([0.1, 0.2, 0.1 + 0.2, 0.35], Plan {
     ..inspected(0.1),

@@ -84,6 +84,11 @@ test "an exact failure lies between lower and upper, which are equal only if it'
     == "0,1.23,4.50,4.50,failed_at,a,0.123456"
 }
 
+test "rounding can leave no time at risk" {
+  study = Study(cohort_of(step_at(1.5)), Plan { entry: :at(1.2), end: :after(5.0) })
+  expect row_of(study, :decimals(0)) == "0,1,1,2,failed_at,a"
+}
+
 test "a whole study whose ages need no more decimals keeps every value" {
   model = Model { causes: [Cause { name: "wear", hazard: :weibull(shape: 3.0, scale: 8.0) }] }
   study = Study(model.draw(100_000, seed: 1), Plan {

@@ -5,7 +5,7 @@ import lifetimes {
   Cause, Change, Dropout, Effect, Finite, Hazard, History, Inspections, Model, Plan, Positive,
   Study, Trait, observed_changes_csv, observed_csv, staying_csv, true_changes_csv, true_csv,
 }
-import ./helpers { becomes, cohort_of, number, step_at }
+import ./helpers { becomes, cohort_of, number, row_of, step_at }
 
 // A step this steep puts the failure at the very next float, whatever the seed.
 const at_five = step_at(5.0, after: 1e300)
@@ -49,6 +49,13 @@ test "a cause with no name can't be written" {
   truth = cohort_of(at_five, cause: "")
   expect true_csv(truth) fails :unnamed_cause
   expect observed_csv(Study(truth, Plan { end: :after(9.0) })) fails :unnamed_cause
+}
+
+test "the name NA is written as given, and a change after failure is observed" {
+  cohort = cohort_of(step_at(1.5), becomes(2.0, age: 1.75), cause: "NA", trait: "NA")
+  study = Study(cohort, Plan { end: :after(5.0), inspections: Inspections { period: 1.0 } })
+  expect row_of(study) == "0,0,1,2,failed_between,NA,0"
+  expect observed_changes_csv(study) == "id,trait,age,value\n0,NA,1.75,2\n"
 }
 
 // This strikes the moment that the trait becomes 1, and otherwise never, whatever the seed.

@@ -1,4 +1,5 @@
 import ../common/statistics { fits, is_share_near }
+import ../test/helpers { becomes, step_at }
 import ./cause { Effect }
 
 const wear = Cause { name: "wear", hazard: :weibull(shape: 2.0, scale: 2.0) }
@@ -54,6 +55,35 @@ test "the earliest cause wins, and the first listed breaks a tie" {
   expect first_to_strike([3.0, 1.0, 2.0]) == Failure { age: 1.0, cause: 1 }
   expect first_to_strike([forever, 2.0, 2.0]) == Failure { age: 2.0, cause: 1 }
   expect first_to_strike([forever, forever]) is none
+}
+
+test "the first listed also wins a tie that a float's precision makes" {
+  slow = Cause { name: "a", hazard: step_at(3.15e9) }
+  fast = Cause { name: "b", hazard: step_at(3.15e9, after: 9e9) }
+  subjects = Model { causes: each([slow, fast], [fast, slow]) }.draw(1000, seed: 1).subjects
+  expect subjects.all(subject => subject.failure?.cause == 0)
+}
+
+test "an effect that's too large is refused, even after another cause has struck" {
+  early = Cause { name: "a", hazard: step_at(1.0) }
+  effect = Effect { trait: "x", ratio: 1.0.exp() }
+  scaled = Cause { name: "b", hazard: :constant(0.0), effects: [effect] }
+  causes: List<Cause> = each([early, scaled], [scaled, early])
+
+  over = Model {
+    causes,
+    traits: [Trait { name: "x", source: :given([becomes(706.0, age: 50.0)]) }],
+  }
+
+  expect over.draw(1, seed: 1) fails :too_large("the effect of the traits on b")
+
+  under = Model {
+    causes,
+    traits: [Trait { name: "x", source: :given([becomes(704.0, age: 50.0)]) }],
+  }
+
+  cohort = under.draw(1, seed: 1)
+  expect cohort.subjects[0].failure?.cause == cohort.cause_names.find("a")
 }
 
 test "a seed repeats its subjects, however many are drawn" (seed: Int) {
