@@ -30,7 +30,7 @@ pub inline fn Timeline.age_after(self, time: F64) -> F64 {
 
   // Only a time that's within rounding of one on paper can get out of order with it.
   nearest = on_paper(time)
-  if (time - nearest).abs() > rounding_at(age) { return age }
+  if (time - nearest).abs() > max_sum_error(age) { return age }
 
   due = @due_after(nearest)
   if time < nearest { min(age, due) } else if time > nearest { max(age, due) } else { due }
@@ -39,9 +39,9 @@ pub inline fn Timeline.age_after(self, time: F64) -> F64 {
 // Returns the longest time that ends before this age, which is after the start. `age - start` may
 // be a little over that, and so take in some risk from a curve that only begins there.
 pub fn Timeline.time_before(self, age: F64) -> F64 {
-  rounding = rounding_at(age)
-  low = max(age - @start - rounding, 0.0)
-  high = min(age - @start + rounding, age)
+  error = max_sum_error(age)
+  low = max(age - @start - error, 0.0)
+  high = min(age - @start + error, age)
   first_age(low, high, time => @age_after(time) >= age).nextafter(0.0)
 }
 
@@ -49,4 +49,4 @@ pub fn Timeline.time_before(self, age: F64) -> F64 {
 inline fn on_paper(number: F64) -> F64 { (number * 1e9).round_half_even() / 1e9 }
 
 // Adding a time to the start is off by less than this.
-fn rounding_at(age: F64) -> F64 { 4.0 * F64.epsilon() * age }
+fn max_sum_error(age: F64) -> F64 { 4.0 * F64.epsilon() * age }

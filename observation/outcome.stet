@@ -1,11 +1,9 @@
 // What a study learns about one subject's lifetime.
 
 import ../common/numbers { forever }
-import ../common/problem { Problem }
-import ../common/seeds { Seed }
 import ../truth/cohort { Failure }
 import ./plan { Window }
-import ./schedule { Inspections, Schedule }
+import ./schedule { Schedule }
 
 // Each number is an age, and a cause is a position in the model's causes.
 pub type Outcome =
@@ -64,17 +62,17 @@ pub fn watch(failure: Failure?, window: Window) -> Outcome {
 }
 
 // Returns what's seen at inspections of a subject that was working at entry.
-pub fn inspect(failure: Failure?, window: Window, inspections: Inspections, seed: Seed) -> Outcome
-    fails Problem {
-  claim if succeeds and (if failure is some(f) { window.entry < f.age }) {
+pub fn inspect(failure: Failure?, window: Window, schedule: Schedule) -> Outcome {
+  proved require schedule.spans(window.entry, window.end)
+
+  claim if (if failure is some(f) { window.entry < f.age }) {
     is_truthful(result, failure) and is_complete(result, failure, window)
   }
 
-  claim if succeeds and (if failure is some(f) { window.entry < f.age }) {
+  claim if (if failure is some(f) { window.entry < f.age }) {
     gives_true_reason(result, window) and result is not :failed_at(_, _)
   }
 
-  schedule = Schedule(inspections, window.timeline(), window.end, seed)
   if failure is some(f) and f.age <= window.end and f.age <= window.dropout {
     (before, after) = schedule.around(f.age)
 

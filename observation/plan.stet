@@ -9,7 +9,7 @@ import ../truth/cause { Cause, Effect, Risk }
 import ../truth/curve { Curve }
 import ../truth/hazard { Hazard }
 import ../truth/stretch { Stretch, risk_by, strike_time }
-import ./schedule { Inspections }
+import ./schedule { Inspections, Schedule }
 
 pub data Plan {
   entry: Entry = :at(0.0),
@@ -40,12 +40,8 @@ pub data Dropout {
 }
 
 // One subject's ages at entry, at the study's end, and at dropout, which may be later than the end.
-pub data Window { entry: F64, end: F64, dropout: F64, is_on_paper: Bool = false }
+pub data Window { entry: F64, end: F64, dropout: F64 }
   where 0.0 <= entry <= end < forever and entry <= dropout
-
-internal fn Window.timeline(self) -> Timeline {
-  Timeline { start: @entry, is_on_paper: @is_on_paper }
-}
 
 // Each subject's seed is a child of one of these, so that changing one part of a plan leaves the
 // others' draws alone.
@@ -117,12 +113,7 @@ internal fn Plan.window(
     strike_time(curve, stretches, @dropout.rate, seeds.dropout.child(id).tolerance())
   }
 
-  Window {
-    entry: timeline.start,
-    end: @end_age(timeline),
-    dropout: timeline.age_after(stay),
-    is_on_paper: timeline.is_on_paper,
-  }
+  Window { entry: timeline.start, end: @end_age(timeline), dropout: timeline.age_after(stay) }
 }
 
 internal fn Plan.entry_age(self, seeds: PlanSeeds, id: Size) -> F64 {
@@ -135,6 +126,17 @@ internal fn Plan.entry_age(self, seeds: PlanSeeds, id: Size) -> F64 {
   (earliest, latest) = @entry.range()
   share = if @entry is :at(_) { 0.0 } else { seeds.entry.child(id).uniform() }
   earliest + (latest - earliest) * share
+}
+
+// Returns this subject's inspections, if the plan has any.
+internal inline fn Plan.schedule(
+  self,
+  seeds: PlanSeeds,
+  id: Size,
+  timeline: Timeline,
+  end: F64,
+) -> Schedule? fails Problem {
+  Schedule(try @inspections, timeline, end, seeds.inspections.child(id))
 }
 
 internal fn Plan.with_dropout_rate(self, rate: NonNegative) -> Plan {

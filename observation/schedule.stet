@@ -38,6 +38,10 @@ internal fn Inspections.validate(self) fails Problem {
 
 pub fn Schedule.new(inspections: Inspections, timeline: Timeline, end: F64, seed: Seed) -> Schedule
     fails Problem {
+  claim if succeeds {
+    identical(result.timeline, timeline) and identical(result.end, end)
+  }
+
   span = (end - timeline.start) / inspections.period
   periods = span.ceil().to_int(0, max_inspections) else fail :too_large("the number of inspections")
 
@@ -49,6 +53,10 @@ pub fn Schedule.new(inspections: Inspections, timeline: Timeline, end: F64, seed
   nearest = if F64(periods) - span > 0.5 { periods - 1 } else { periods }
   if schedule.is_due_at_end(nearest) { schedule.closing = nearest }
   schedule
+}
+
+pub spec fn Schedule.spans(self, entry: F64, end: F64) -> Bool {
+  @timeline.start == entry and @end == end
 }
 
 // Returns the ages of the last inspection that's made before this age, and of the next one. The age
@@ -118,16 +126,16 @@ inline fn Schedule.age_of(self, number: Int) -> F64 {
     @timeline.start + period * (F64(number) + shift)
   }
 
-  if age < @end - @rounding_at(age) { age } else { @end }
+  if age < @end - @closing_margin(age) { age } else { @end }
 }
 
 fn Schedule.is_due_at_end(self, number: Int) -> Bool {
   due = @timeline.due_after(@inspections.period * F64(number))
-  (due - @end).abs() <= @rounding_at(due)
+  (due - @end).abs() <= @closing_margin(due)
 }
 
 // An inspection that only misses the end by this much is taken to be at the end.
-fn Schedule.rounding_at(self, age: F64) -> F64 {
+fn Schedule.closing_margin(self, age: F64) -> F64 {
   if @timeline.is_exact_at(age) { return 0.0 }
   min(4.0 * F64.epsilon() * @end, @inspections.period / 2.0)
 }

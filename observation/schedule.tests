@@ -38,11 +38,12 @@ test "the search agrees with living through each inspection" {
 
   for seed in 0..4 {
     end = 3.0 + F64(seed) / 4.0
-    ages = all_made(Schedule(inspections, from(1.0), end, Seed(seed)))
+    schedule = Schedule(inspections, from(1.0), end, Seed(seed))
+    ages = all_made(schedule)
     for lifetime in List.filled_by(12, i => 1.25 + F64(i) / 4.0) {
       for dropout in List.filled_by(13, i => 1.0 + F64(i) / 4.0) {
         window = Window { entry: 1.0, end, dropout }
-        expect inspect(Failure { age: lifetime, cause: 3 }, window, inspections, Seed(seed))
+        expect inspect(Failure { age: lifetime, cause: 3 }, window, schedule)
           == plain_outcome(lifetime, window, ages)
       }
     }

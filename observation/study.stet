@@ -10,8 +10,8 @@ import ../truth/traits { History }
 import ./outcome {
   Outcome, gives_true_reason, inspect, is_complete, is_exact, is_failure, is_truthful, watch,
 }
-import ./plan { Dropout, Plan, PlanSeeds, Window, has_sound_effects, makes_sense }
-import ./schedule { Inspections, Schedule }
+import ./plan { Dropout, Plan, Window, has_sound_effects, makes_sense }
+import ./schedule { Schedule }
 import ./sight { Sight, are_seen, check_lists, has_sound_lists, seen_traits, sights_of, unhidden }
 import ./tuning { nearest_count, rate_for }
 
@@ -130,7 +130,8 @@ pub fn Study.new(cohort: Cohort, plan: Plan) -> Study fails Problem {
     timeline = Timeline { start: entry, is_on_paper }
     own_stretches = risk.stretches(subject.traits, timeline, plan.end_age(timeline))
     window = plan.window(seeds, id, timeline, risk.curve, own_stretches)
-    records.push(follow(subject, id, window, plan.inspections, sights, seeds))
+    schedule = plan.schedule(seeds, id, timeline, window.end)
+    records.push(follow(subject, id, window, schedule, sights))
     if not plan.dropout.effects.is_empty() { stretches.push(own_stretches) }
   }
 
@@ -146,43 +147,36 @@ pub fn Study.new(cohort: Cohort, plan: Plan) -> Study fails Problem {
   }
 }
 
-// Returns the record of a subject that was working at entry.
+// Returns the record of a subject that was working at entry. Its outcome and its readings come from
+// the same inspections.
 inline fn follow(
   subject: Subject,
   id: Size,
   window: Window,
-  inspections: Inspections?,
+  schedule: Schedule?,
   sights: [Sight],
-  seeds: PlanSeeds,
-) -> Record fails Problem {
+) -> Record {
   proved require if subject.failure is some(failure) { window.entry < failure.age }
+  proved require if schedule is some(visits) { visits.spans(window.entry, window.end) }
   proved require every sight in sights {
-    sight.trait < subject.traits.size and (inspections is not none or not sight.is_measured)
+    sight.trait < subject.traits.size and (schedule is not none or not sight.is_measured)
   }
 
-  claim succeeds or inspections is not none and fails :too_large(_)
-  claim if succeeds {
-    result.id == id
-      and identical(result.entry, window.entry)
-      and is_truthful(result.outcome, subject.failure)
-      and is_complete(result.outcome, subject.failure, window)
-      and gives_true_reason(result.outcome, window)
-      and are_seen(result.traits, subject.traits, sights, result.entry, result.outcome)
-      and if inspections is none {
-        is_exact(result.outcome, window)
-      } else {
-        result.outcome is not :failed_at(_, _)
-      }
-  }
+  claim result.id == id
+    and identical(result.entry, window.entry)
+    and is_truthful(result.outcome, subject.failure)
+    and is_complete(result.outcome, subject.failure, window)
+    and gives_true_reason(result.outcome, window)
+    and are_seen(result.traits, subject.traits, sights, result.entry, result.outcome)
+    and if schedule is none {
+      is_exact(result.outcome, window)
+    } else {
+      result.outcome is not :failed_at(_, _)
+    }
 
-  outcome = match inspections {
-    some(visits) => inspect(subject.failure, window, visits, seeds.inspections.child(id))
+  outcome = match schedule {
+    some(visits) => inspect(subject.failure, window, visits)
     none => watch(subject.failure, window)
-  }
-
-  var schedule: Schedule? = none
-  if inspections is some(visits) and sights.any(sight => sight.is_measured) {
-    schedule = Schedule(visits, window.timeline(), window.end, seeds.inspections.child(id))
   }
 
   traits = seen_traits(subject.traits, sights, schedule, window.entry, outcome)
