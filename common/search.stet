@@ -1,6 +1,7 @@
 // A search over ages that's exact to the last digit.
 
 import ./numbers { forever }
+import ./wide { Wide }
 
 // This many halvings bring any two ages within a few percent. The guesses seldom all get used.
 const halvings = 16
@@ -22,7 +23,7 @@ pub fn first_age(low: F64, high: F64, is_reached: fn(F64) -> Bool) -> F64 {
 
 // Does the same for the age at which a share that never falls reaches 1, in under half the passes
 // if it's smooth. Once the two ends are close, it tries where a straight line between them would.
-pub inline fn first_age_reaching(low: F64, share_by: fn(F64) -> F64) -> F64 {
+inline fn first_age_reaching(low: F64, share_by: fn(F64) -> F64) -> F64 {
   var before = low, after = forever, short = 1.0, over = forever, was_reached = false
   for pass in 0..halvings + guesses {
     (first, last) = (before.ordered_bits(), after.ordered_bits())
@@ -50,4 +51,9 @@ pub inline fn first_age_reaching(low: F64, share_by: fn(F64) -> F64) -> F64 {
   }
 
   first_age(before, after, age => share_by(age) >= 1.0)
+}
+
+// Inverts a curve's area by search. Returns the first age after `low` by which it has this much.
+pub inline fn first_age_with_area(low: F64, area: Wide, area_by: fn(F64) -> Wide) -> F64 {
+  first_age_reaching(low, age => area_by(age).over(area).float())
 }

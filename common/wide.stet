@@ -61,6 +61,12 @@ pub inline fn Wide.plus(self, other: Wide) -> Wide {
   sum_by_ratio(self, other)
 }
 
+pub inline fn sum_of<T>(items: [T], number_of: fn(T) -> Wide) -> Wide {
+  var sum = Wide(0.0)
+  for item in items { sum = sum.plus(number_of(item)) }
+  sum
+}
+
 // The other number mustn't be the larger. Infinity minus anything is infinity.
 pub inline fn Wide.minus(self, other: Wide) -> Wide {
   if @value == forever { return self }

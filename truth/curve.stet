@@ -1,7 +1,7 @@
 // A hazard that's been made ready for many subjects, so that each one's time hardly depends on the
 // number of its points.
 
-import ../common/search { first_age_reaching }
+import ../common/search { first_age_with_area }
 import ../common/wide { Wide }
 import ./hazard { Hazard }
 import ./points { Blocks, blocks_of }
@@ -30,16 +30,11 @@ fn add_parts(edit parts: List<Part>, hazard: Hazard) {
 
 // These two are the hazard's own methods, with each part's blocks.
 pub inline fn Curve.area_between(self, from: F64, until: F64) -> Wide {
-  var area = Wide(0.0)
-  for part in @parts {
-    area = area.plus(part.hazard.area_between(from, until, part.blocks))
-  }
-
-  area
+  wide.sum_of(@parts, part => part.hazard.area_between(from, until, part.blocks))
 }
 
 pub inline fn Curve.age_after(self, from: F64, area: Wide) -> F64 {
   if @parts is [part] { return part.hazard.age_after(from, area, part.blocks) }
   if area.is_zero() { return from }
-  first_age_reaching(from, age => @area_between(from, age).over(area).float())
+  first_age_with_area(from, area, age => @area_between(from, age))
 }

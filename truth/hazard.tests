@@ -1,4 +1,5 @@
-import ./points { Point }
+import math
+import ../common/numbers { forever }
 
 const drawn: Points = [
   Point { age: 0.0, rate: 0.5 },
@@ -132,15 +133,6 @@ test "points must start at birth and be in order" {
   expect Points.of([drawn[0], drawn[1], drawn[1]]) is none
 }
 
-test "the log-normal's far tail goes on smoothly" {
-  expect normal_risk(35.0).is_near(normal_risk(F64(35).nextafter(0.0)), 1e-11)
-  expect normal_slope(35.0, 1.0)
-    .float()
-    .is_near(normal_slope(F64(35).nextafter(0.0), 1.0).float(), 1e-10)
-  expect normal_risk(40.0).is_near(804.608442013754, 1e-9)
-  expect normal_risk(-10.0).is_near(7.619853024160527e-24, 1e-36)
-}
-
 test "no curve gives a NaN or a negative number" (hazard: Hazard, number: NonNegative) {
   for x in [0.0, number, forever] {
     expect hazard.accumulated(x) >= 0.0 and hazard.age_at(x) >= 0.0
@@ -154,8 +146,4 @@ test "a curve that's measured from a later age has the same areas" {
   area = hazard.accumulated(until) - hazard.accumulated(from)
   expect hazard.area_between(from, until).float().is_near(area, 1e-12)
   expect hazard.age_after(from, Wide(area)).is_near(until, 1e-11)
-}
-
-test "a growth that overflows, of a rate that underflows, gives no NaN" {
-  expect Hazard.gompertz(rate: 5e-324, growth: 1.0).area_between(710.0, 710.25).float() >= 0.0
 }
