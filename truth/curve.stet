@@ -1,17 +1,20 @@
-// A hazard that's been made ready for many subjects, so that each one's time hardly depends on the
-// number of its points.
+// A hazard that's been made ready for many subjects. Every lifetime, onset and dropout comes from
+// one of these. Unlike a Hazard, it measures from any age, its areas may be scaled, and its time
+// hardly depends on the number of points. The two add in different orders, so their last digits may
+// differ, and neither can answer for the other.
 
 import ../common/search { first_age_with_area }
 import ../common/wide { Wide }
+import ./blocks { Blocks }
+import ./formula { Formula }
 import ./hazard { Hazard }
-import ./points { Blocks, blocks_of }
 
-// The risks of the parts add up, and none is itself a sum.
+// The risks of the parts add up.
 pub type Curve { parts: List<Part> }
 
 pub Curve is Equal
 
-data Part { hazard: Hazard, blocks: Blocks }
+type Part = formula(Formula) | drawn(Blocks)
 
 pub fn Curve.new(hazard: Hazard) -> Curve {
   var parts = List<Part>()
@@ -20,21 +23,34 @@ pub fn Curve.new(hazard: Hazard) -> Curve {
 }
 
 fn add_parts(edit parts: List<Part>, hazard: Hazard) {
-  match hazard {
+  match hazard.form() {
+    :formula(formula) => parts.push(:formula(formula))
+    :drawn(drawing) => parts.push(:drawn(Blocks(drawing)))
     :sum(inner) => for part in inner { add_parts(edit parts, part) }
-    :steps(points) => parts.push(Part { hazard, blocks: blocks_of(points, is_sloped: false) })
-    :lines(points) => parts.push(Part { hazard, blocks: blocks_of(points, is_sloped: true) })
-    else => parts.push(Part { hazard, blocks: [] })
   }
 }
 
-// These two are the hazard's own methods, with each part's blocks.
 pub inline fn Curve.area_between(self, from: F64, until: F64) -> Wide {
-  wide.sum_of(@parts, part => part.hazard.area_between(from, until, part.blocks))
+  wide.sum_of(@parts, part => part.area_between(from, until))
 }
 
+// The inverse of `area_between`.
 pub inline fn Curve.age_after(self, from: F64, area: Wide) -> F64 {
-  if @parts is [part] { return part.hazard.age_after(from, area, part.blocks) }
   if area.is_zero() { return from }
+  if @parts is [part] { return part.age_after(from, area) }
   first_age_with_area(from, area, age => @area_between(from, age))
+}
+
+fn Part.area_between(self, from: F64, until: F64) -> Wide {
+  match self {
+    :formula(formula) => formula.area_between(from, until)
+    :drawn(blocks) => blocks.area_between(from, until)
+  }
+}
+
+fn Part.age_after(self, from: F64, area: Wide) -> F64 {
+  match self {
+    :formula(formula) => formula.age_after(from, area)
+    :drawn(blocks) => blocks.age_after(from, area)
+  }
 }

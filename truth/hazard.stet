@@ -5,7 +5,7 @@ import ../common/numbers { Finite, NonNegative, Positive }
 import ../common/search { first_age_with_area }
 import ../common/wide { Wide }
 import ./formula { Formula }
-import ./points { Point, Points, age_with_area, area_under }
+import ./points { Drawing, Points }
 
 // The risk of an event at each age, per unit of time, among those who haven't had it yet.
 pub type Hazard =
@@ -26,7 +26,7 @@ pub type Hazard =
   | sum(List<Hazard>)
 
 // The three ways in which a hazard's area is worked out.
-pub type Form = formula(Formula) | drawn(points: [Point], is_sloped: Bool) | sum([Hazard])
+pub type Form = formula(Formula) | drawn(Drawing) | sum([Hazard])
 
 internal inline fn Hazard.form(self) -> Form {
   match self {
@@ -35,8 +35,8 @@ internal inline fn Hazard.form(self) -> Form {
     :gompertz(rate, growth) => :formula(:gompertz(rate, growth))
     :log_logistic(shape, median) => :formula(:log_logistic(shape, median))
     :log_normal(median, sigma) => :formula(:log_normal(median, sigma))
-    :steps(points) => :drawn(points, is_sloped: false)
-    :lines(points) => :drawn(points, is_sloped: true)
+    :steps(points) => :drawn(Drawing { points, is_sloped: false })
+    :lines(points) => :drawn(Drawing { points, is_sloped: true })
     :sum(parts) => :sum(parts)
   }
 }
@@ -46,33 +46,25 @@ internal inline fn Hazard.form(self) -> Form {
 pub fn Hazard.accumulated(self, age: F64) -> F64 {
   require age >= 0.0
 
-  @area_between(0.0, age).float()
+  @area_by(age).float()
 }
 
 // Returns the first age by which this much risk has accumulated, or infinity if it never does.
 pub fn Hazard.age_at(self, risk: F64) -> F64 {
   require risk >= 0.0
 
-  @age_after(0.0, Wide(risk))
-}
-
-// Returns the area under the curve between two ages. If they're close, or the curve has faded, that
-// would be lost in the rounding of its area from birth, and yet an effect may scale it up again.
-// For that, and for speed, steps and lines need their blocks.
-internal fn Hazard.area_between(self, from: F64, until: F64, blocks: [List<Wide>] = []) -> Wide {
+  if risk == 0.0 { return 0.0 }
   match @form() {
-    :formula(formula) => formula.area_between(from, until)
-    :drawn(points, is_sloped) => area_under(points, blocks, from, until, is_sloped)
-    :sum(parts) => wide.sum_of(parts, part => part.area_between(from, until))
+    :formula(formula) => formula.age_after(0.0, Wide(risk))
+    :drawn(drawing) => drawing.age_at(Wide(risk))
+    :sum(_) => first_age_with_area(0.0, Wide(risk), age => @area_by(age))
   }
 }
 
-// The inverse of `area_between`.
-internal fn Hazard.age_after(self, from: F64, area: Wide, blocks: [List<Wide>] = []) -> F64 {
-  if area.is_zero() { return from }
+fn Hazard.area_by(self, age: F64) -> Wide {
   match @form() {
-    :formula(formula) => formula.age_after(from, area)
-    :drawn(points, is_sloped) => age_with_area(points, blocks, from, area, is_sloped)
-    :sum(_) => first_age_with_area(from, area, age => @area_between(from, age))
+    :formula(formula) => formula.area_between(0.0, age)
+    :drawn(drawing) => drawing.accumulated(age)
+    :sum(parts) => wide.sum_of(parts, part => part.area_by(age))
   }
 }

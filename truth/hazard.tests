@@ -1,5 +1,7 @@
 import math
 import ../common/numbers { forever }
+import ./curve { Curve }
+import ./points { Point }
 
 const drawn: Points = [
   Point { age: 0.0, rate: 0.5 },
@@ -144,6 +146,6 @@ test "a curve that's measured from a later age has the same areas" {
   from = each(0.0, 0.5, 1.5, 2.25, 6.5)
   until = from + each(0.25, 1.5, 9.0)
   area = hazard.accumulated(until) - hazard.accumulated(from)
-  expect hazard.area_between(from, until).float().is_near(area, 1e-12)
-  expect hazard.age_after(from, Wide(area)).is_near(until, 1e-11)
+  expect Curve(hazard).area_between(from, until).float().is_near(area, 1e-12)
+  expect Curve(hazard).age_after(from, Wide(area)).is_near(until, 1e-11)
 }
