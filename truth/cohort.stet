@@ -5,7 +5,7 @@ import ../common/numbers { Positive, forever }
 import ../common/problem { Problem }
 import ../common/seeds { Seed }
 import ./cause { Cause, Risk }
-import ./traits { History, Trait, draw_history, onset_of }
+import ./traits { History, Sampler, Trait }
 
 pub data Model { causes: List<Cause>, traits: List<Trait> = [] }
 
@@ -48,17 +48,14 @@ pub fn Model.draw(self, count: Size, seed: Int) -> Cohort fails Problem {
   cause_names = distinct(@causes.map(cause => cause.name))
   trait_names = distinct(@traits.map(trait => trait.name))
   risks = @causes.map(cause => Risk(cause, trait_names))
-  onsets = @traits.map(trait => onset_of(trait))
+  samplers = @traits.map(trait => Sampler(trait))
 
   cause_seeds = cause_names.map(name => Seed(seed).named("cause {name}"))
   trait_seeds = trait_names.map(name => Seed(seed).named("trait {name}"))
 
   var subjects = List<Subject>(), strike_ages = List.filled(risks.size, forever)
   for id in 0..count {
-    traits = List.filled_by(
-      @traits.size,
-      i => draw_history(@traits[i], onsets[i], id, trait_seeds[i].child(id)),
-    )
+    traits = List.filled_by(samplers.size, i => samplers[i].draw(id, trait_seeds[i].child(id)))
 
     // Racing an independent age for each cause gives each cause exactly its own hazard.
     for i, risk in risks {

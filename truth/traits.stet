@@ -59,30 +59,48 @@ pub spec fn is_known_by(part: History, whole: History, age: F64) -> Bool {
     and every at, change in whole.changes { (at < part.changes.size) == (change.age <= age) }
 }
 
-// Returns the risk that this trait switches on, which is zero for any other source.
-pub fn onset_of(trait: Trait) -> Curve {
-  if trait.source is :switches_on(hazard) { Curve(hazard) } else { Curve(:constant(0.0)) }
+// A trait that's been made ready for many subjects.
+pub type Sampler { name: Str, source: ReadySource }
+
+// This is a Source, with a Curve in place of its Hazard.
+type ReadySource =
+  | chance(F64)
+  | uniform(low: F64, high: F64)
+  | normal(mean: F64, sd: F64)
+  | switches_on(Curve)
+  | given([History])
+
+pub fn Sampler.new(trait: Trait) -> Sampler {
+  source: ReadySource = match trait.source {
+    :chance(probability) => :chance(probability)
+    :uniform(low, high) => :uniform(low, high)
+    :normal(mean, sd) => :normal(mean, sd)
+    :switches_on(hazard) => :switches_on(Curve(hazard))
+    :given(histories) => :given(histories)
+  }
+
+  Sampler { name: trait.name, source }
 }
 
-pub fn draw_history(trait: Trait, onset: Curve, id: Size, seed: Seed) -> History fails Problem {
-  match trait.source {
+pub fn Sampler.draw(self, id: Size, seed: Seed) -> History fails Problem {
+  match @source {
     :chance(probability) => History {
       initial: if seed.uniform() < probability { 1.0 } else { 0.0 },
     }
     :uniform(low, high) => {
-      if low > high { fail :empty_range(trait.name) }
-      unchanging(trait, low + (high - low) * seed.uniform())
+      if low > high { fail :empty_range(@name) }
+      @unchanging(low + (high - low) * seed.uniform())
     }
-    :normal(mean, sd) => unchanging(trait, mean + sd * seed.normal())
-    :switches_on(_) => {
+    :normal(mean, sd) => @unchanging(mean + sd * seed.normal())
+    :switches_on(onset) => {
       age = onset.age_after(0.0, Wide(seed.tolerance()))
       if age == forever { return History { initial: 0.0 } }
       History { initial: 0.0, changes: [Change { age, value: 1.0 }] }
     }
-    :given(histories) => histories.get(id) else fail :too_few_histories(trait.name, histories.size)
+    :given(histories) => histories.get(id) else fail :too_few_histories(@name, histories.size)
   }
 }
 
-fn unchanging(trait: Trait, value: F64) -> History fails Problem {
-  History { initial: Finite.of(value) else fail :too_large("a value of {trait.name}") }
+fn Sampler.unchanging(self, value: F64) -> History fails Problem {
+  History { initial: Finite.of(value) else fail :too_large("a value of {@name}") }
 }

@@ -3,7 +3,8 @@ import ../common/statistics { fits, is_share_near }
 
 fn histories(take source: Source, count: Size = 5000) -> List<History> {
   trait = Trait { name: "dose", source }
-  List.filled_by(count, id => draw_history(trait, onset_of(trait), id, Seed(3).child(id)))
+  sampler = Sampler(trait)
+  List.filled_by(count, id => sampler.draw(id, Seed(3).child(id)))
 }
 
 fn values(take source: Source) -> List<F64> {
