@@ -22,6 +22,7 @@ import ./observation/schedule
 import ./observation/study
 import ./truth/cause
 import ./truth/cohort
+import ./truth/effect
 import ./truth/hazard
 import ./truth/points
 import ./truth/traits
@@ -39,7 +40,7 @@ pub type Problem = problem.Problem
 // What's true.
 pub type Model = cohort.Model
 pub type Cause = cause.Cause
-pub type Effect = cause.Effect
+pub type Effect = effect.Effect
 pub type Hazard = hazard.Hazard
 pub type Point = points.Point
 pub type Points = points.Points

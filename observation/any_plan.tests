@@ -1,6 +1,6 @@
 // A generated plan hardly ever names a real trait, so most would just be refused.
 
-import ../truth/cause { Effect }
+import ../truth/effect { Effect }
 import ./plan { Dropout, Plan }
 
 // Returns the plan as it came, then with no use of traits, and then using the traits of these

@@ -5,8 +5,8 @@ import ../common/problem { Problem }
 import ../common/seeds { Seed }
 import ../common/timeline { Timeline, fits_on_paper }
 import ../common/wide { Wide }
-import ../truth/cause { Cause, Effect, Risk }
 import ../truth/curve { Curve }
+import ../truth/effect { Effect, Effects }
 import ../truth/hazard { Hazard }
 import ../truth/stretch { Stretch, risk_by, strike_time }
 import ./schedule { Inspections, Schedule }
@@ -79,9 +79,8 @@ internal fn Plan.is_on_paper(self) -> Bool {
     and fits_on_paper(@inspections?.period else 0.0)
 }
 
-// Checks the effects, and matches them with their traits. The result leaves out the rate.
-internal fn Dropout.risk(self, trait_names: [Text]) -> Risk fails Problem {
-  Risk(Cause { name: "dropout", hazard: @curve, effects: @effects }, trait_names)
+internal fn Dropout.matched_effects(self, trait_names: [Text]) -> Effects fails Problem {
+  Effects(@effects, "dropout", trait_names)
 }
 
 // The plan has to be valid. Here and below, the curve is dropout's, and the stretches say how the

@@ -111,7 +111,8 @@ pub fn Study.new(cohort: Cohort, plan: Plan) -> Study fails Problem {
   plan.validate()
   check_lists(plan, cohort.trait_names)
   sights = sights_of(plan, cohort.trait_names)
-  risk = plan.dropout.risk(cohort.trait_names)
+  effects = plan.dropout.matched_effects(cohort.trait_names)
+  curve = Curve(plan.dropout.curve)
   seeds = plan.seeds(cohort.seed)
   is_on_paper = plan.is_on_paper()
 
@@ -128,8 +129,8 @@ pub fn Study.new(cohort: Cohort, plan: Plan) -> Study fails Problem {
     }
 
     timeline = Timeline { start: entry, is_on_paper }
-    own_stretches = risk.stretches(subject.traits, timeline, plan.end_age(timeline))
-    window = plan.window(seeds, id, timeline, risk.curve, own_stretches)
+    own_stretches = effects.stretches(subject.traits, timeline, plan.end_age(timeline))
+    window = plan.window(seeds, id, timeline, curve, own_stretches)
     schedule = plan.schedule(seeds, id, timeline, window.end)
     records.push(follow(subject, id, window, schedule, sights))
     if not plan.dropout.effects.is_empty() { stretches.push(own_stretches) }
@@ -142,7 +143,7 @@ pub fn Study.new(cohort: Cohort, plan: Plan) -> Study fails Problem {
     records,
     left_out,
     stretches,
-    dropout_curve: risk.curve,
+    dropout_curve: curve,
     is_on_paper,
   }
 }
@@ -274,7 +275,7 @@ spec fn window_of(cohort: Cohort, plan: Plan, id: Size) -> Window {
   timeline = Timeline { start: plan.entry_age(seeds, id), is_on_paper: plan.is_on_paper() }
 
   // The claims only ask about studies that weren't refused.
-  stretches = plan.dropout.risk(cohort.trait_names)
+  stretches = plan.dropout.matched_effects(cohort.trait_names)
       .stretches(cohort.subjects[id].traits, timeline, plan.end_age(timeline)) catch _ {
     []
   }

@@ -1,4 +1,4 @@
-import ../common/numbers { Finite }
+import ../common/numbers { Finite, Positive }
 import ./points { Point, Points }
 import ./traits { Change }
 

@@ -1,6 +1,6 @@
 import ../common/statistics { fits, is_share_near }
 import ../test/helpers { becomes, step_at }
-import ./cause { Effect }
+import ./effect { Effect }
 
 const wear = Cause { name: "wear", hazard: :weibull(shape: 2.0, scale: 2.0) }
 const shock = Cause { name: "shock", hazard: :constant(0.5) }
