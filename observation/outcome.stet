@@ -2,8 +2,8 @@
 
 import ../common/numbers { forever }
 import ../truth/cohort { Failure }
-import ./plan { Window }
 import ./schedule { Schedule }
+import ./stay { Window }
 
 // Each number is an age, and a cause is a position in the model's causes.
 pub type Outcome =

@@ -1,14 +1,11 @@
-// An observation plan, and the stretch of each subject's life that it watches.
+// An observation plan, its checks and its random numbers.
 
-import ../common/numbers { NonNegative, Positive, Probability, forever }
+import ../common/numbers { NonNegative, Positive, forever }
 import ../common/problem { Problem }
 import ../common/seeds { Seed }
 import ../common/timeline { Timeline, fits_on_paper }
-import ../common/wide { Wide }
-import ../truth/curve { Curve }
 import ../truth/effect { Effect, Effects }
 import ../truth/hazard { Hazard }
-import ../truth/stretch { Stretch, risk_by, strike_time }
 import ./schedule { Inspections, Schedule }
 
 pub data Plan {
@@ -39,10 +36,6 @@ pub data Dropout {
   effects: List<Effect> = [],
 }
 
-// One subject's ages at entry, at the study's end, and at dropout, which may be later than the end.
-pub data Window { entry: F64, end: F64, dropout: F64 }
-  where 0.0 <= entry <= end < forever and entry <= dropout
-
 // Each subject's seed is a child of one of these, so that changing one part of a plan leaves the
 // others' draws alone.
 pub data PlanSeeds { entry: Seed, dropout: Seed, inspections: Seed }
@@ -61,7 +54,7 @@ internal fn Plan.validate(self) fails Problem {
 
   (earliest, latest) = @entry.range()
   if earliest > latest { fail :empty_range("entry ages") }
-  end = @end_age(Timeline { start: latest })
+  end = @end.age_on(Timeline { start: latest })
   if end < latest { fail :ends_before_entry }
   if end == forever { fail :too_large("the age at the study's end") }
   if @inspections is some(inspections) { inspections.validate() }
@@ -81,38 +74,6 @@ internal fn Plan.is_on_paper(self) -> Bool {
 
 internal fn Dropout.matched_effects(self, trait_names: [Text]) -> Effects fails Problem {
   Effects(@effects, "dropout", trait_names)
-}
-
-// The plan has to be valid. Here and below, the curve is dropout's, and the stretches say how the
-// effects scale it for this subject.
-internal fn Plan.window(
-  self,
-  seeds: PlanSeeds,
-  id: Size,
-  timeline: Timeline,
-  curve: Curve,
-  stretches: [Stretch],
-) -> Window {
-  claim identical(result.entry, timeline.start)
-  claim match @end {
-    :after(time) => result.end
-      == if timeline.is_on_paper and result.entry + time < 1e6 {
-        ((result.entry + time) * 1e9).round_half_even() / 1e9
-      } else {
-        result.entry + time
-      }
-    :at_age(age) => result.end == age
-  }
-
-  claim if @dropout.rate == 0.0 { result.dropout == forever }
-
-  stay = if @dropout.rate == 0.0 {
-    forever
-  } else {
-    strike_time(curve, stretches, @dropout.rate, seeds.dropout.child(id).tolerance())
-  }
-
-  Window { entry: timeline.start, end: @end_age(timeline), dropout: timeline.age_after(stay) }
 }
 
 internal fn Plan.entry_age(self, seeds: PlanSeeds, id: Size) -> F64 {
@@ -140,38 +101,6 @@ internal inline fn Plan.schedule(
 
 internal fn Plan.with_dropout_rate(self, rate: NonNegative) -> Plan {
   Plan { ..self, dropout: Dropout { ..@dropout, rate } }
-}
-
-// Returns the highest dropout rate at which this subject is still there at this age, or infinity.
-internal fn Plan.rate_limit(
-  self,
-  seeds: PlanSeeds,
-  id: Size,
-  timeline: Timeline,
-  curve: Curve,
-  stretches: [Stretch],
-  age: F64,
-) -> F64 {
-  time = timeline.time_before(age)
-  tolerance = seeds.dropout.child(id).tolerance()
-  risk = risk_by(curve, stretches, time)
-  if risk.is_zero() { forever } else { Wide(tolerance).over(risk).float() }
-}
-
-// Returns the chance that a subject with this timeline hasn't dropped out before this age.
-internal fn Plan.chance_of_staying(
-  self,
-  timeline: Timeline,
-  curve: Curve,
-  stretches: [Stretch],
-  age: F64,
-) -> Probability {
-  claim if age <= timeline.start { result == 1.0 }
-
-  last_age = min(age, @end_age(timeline))
-  if last_age <= timeline.start or @dropout.rate == 0.0 { return 1.0 }
-  risk = risk_by(curve, stretches, timeline.time_before(last_age)).times(Wide(@dropout.rate))
-  (-risk.float()).exp()
 }
 
 // Entry ages are in order, the study ends at a finite age that's no earlier than any of them, and
@@ -206,8 +135,8 @@ fn Entry.range(self) -> (F64, F64) {
   }
 }
 
-internal fn Plan.end_age(self, timeline: Timeline) -> F64 {
-  match @end {
+internal fn End.age_on(self, timeline: Timeline) -> F64 {
+  match self {
     :after(time) => timeline.due_after(time)
     :at_age(age) => age
   }

@@ -1,10 +1,10 @@
 import ../common/statistics { are_independent, fits, is_share_near, quarters }
 import ../truth/cause { Cause }
 import ../truth/cohort { Failure, Model }
-import ../truth/curve { Curve }
 import ../truth/traits { Change, History, Trait }
 import ./outcome { Outcome, inspect }
-import ./plan { Dropout, Plan, Window }
+import ./plan { Dropout, Plan }
+import ./stay { FollowUp, Window }
 import ./study { Study }
 
 fn from(start: F64) -> Timeline { Timeline { start } }
@@ -86,7 +86,7 @@ test "a measured trait agrees with reading it at each inspection" (levels: [Leve
   cohort = model.draw(8, seed)
   seeds = plan.seeds(seed)
   for record in Study(cohort, plan).records {
-    window = plan.window(seeds, record.id, from(record.entry), Curve(dropout.curve), [])
+    window = FollowUp(plan).stay(record.entry, :unscaled).window(seeds, record.id)
     ages = all_made(Schedule(inspections, from(1.0), 4.25, seeds.inspections.child(record.id)))
     lifetime = cohort.subjects[record.id].lifetime()
     expect record.traits == [plain_readings(truth, lifetime, window, ages)]

@@ -2,17 +2,16 @@
 
 import ../common/numbers { Probability }
 import ../common/problem { Problem }
-import ../common/timeline { Timeline }
 import ../truth/cohort { Cohort, Subject }
-import ../truth/curve { Curve }
-import ../truth/stretch { Stretch }
 import ../truth/traits { History }
+import ./exposure { Exposure, Exposures }
 import ./outcome {
   Outcome, gives_true_reason, inspect, is_complete, is_exact, is_failure, is_truthful, watch,
 }
-import ./plan { Dropout, Plan, Window, has_sound_effects, makes_sense }
+import ./plan { Dropout, Plan, has_sound_effects, makes_sense }
 import ./schedule { Schedule }
 import ./sight { Sight, are_seen, check_lists, has_sound_lists, seen_traits, sights_of, unhidden }
+import ./stay { FollowUp, Stay, Window }
 import ./tuning { nearest_count, rate_for }
 
 pub type Study {
@@ -24,14 +23,12 @@ pub type Study {
   pub readonly records: List<Record>,
   // How many subjects had failed by the age at which they would have entered.
   pub readonly left_out: Size,
-  // How the true traits scale each record's risk of dropout. It's private, since it's truth. It's
-  // empty if dropout has no effects, so that such a study doesn't pay for it.
-  stretches: List<List<Stretch>>,
-  // These two are worked out from the plan once, and not for each record.
-  dropout_curve: Curve,
-  is_on_paper: Bool,
+  // These two give each record's stay. They're private, since that's truth.
+  follow_up: FollowUp,
+  exposures: Exposures,
 }
-  claim @stretches.size == if @plan.dropout.effects.is_empty() { 0 } else { @records.size }
+  claim @exposures.size() == @records.size
+  claim @exposures.stored.size == if @plan.dropout.effects.is_empty() { 0 } else { @records.size }
   claim every at in 1..@records.size { @records[at - 1].id < @records[at].id }
 
 pub Study is Equal
@@ -112,11 +109,10 @@ pub fn Study.new(cohort: Cohort, plan: Plan) -> Study fails Problem {
   check_lists(plan, cohort.trait_names)
   sights = sights_of(plan, cohort.trait_names)
   effects = plan.dropout.matched_effects(cohort.trait_names)
-  curve = Curve(plan.dropout.curve)
+  follow_up = FollowUp(plan)
   seeds = plan.seeds(cohort.seed)
-  is_on_paper = plan.is_on_paper()
 
-  var records = List<Record>(), stretches = List<List<Stretch>>(), left_out: Size = 0
+  var records = List<Record>(), exposures = Exposures(), left_out: Size = 0
   records.reserve(cohort.subjects.size)
   for id, subject in cohort.subjects {
     entry = plan.entry_age(seeds, id)
@@ -128,12 +124,12 @@ pub fn Study.new(cohort: Cohort, plan: Plan) -> Study fails Problem {
       continue
     }
 
-    timeline = Timeline { start: entry, is_on_paper }
-    own_stretches = effects.stretches(subject.traits, timeline, plan.end_age(timeline))
-    window = plan.window(seeds, id, timeline, curve, own_stretches)
-    schedule = plan.schedule(seeds, id, timeline, window.end)
+    exposure = follow_up.exposure(entry, effects, subject.traits)
+    stay = follow_up.stay(entry, exposure)
+    window = stay.window(seeds, id)
+    schedule = plan.schedule(seeds, id, stay.timeline, stay.end)
     records.push(follow(subject, id, window, schedule, sights))
-    if not plan.dropout.effects.is_empty() { stretches.push(own_stretches) }
+    exposures.push(exposure)
   }
 
   Study {
@@ -142,9 +138,8 @@ pub fn Study.new(cohort: Cohort, plan: Plan) -> Study fails Problem {
     trait_names: sights.map(sight => cohort.trait_names[sight.trait]),
     records,
     left_out,
-    stretches,
-    dropout_curve: curve,
-    is_on_paper,
+    follow_up,
+    exposures,
   }
 }
 
@@ -210,16 +205,7 @@ pub fn Study.tuned(cohort: Cohort, plan: Plan, unfinished_share: Probability) ->
   var limits = List<F64>()
   for at, record in full.records {
     if record.outcome.is_unfinished() { continue }
-    limits.push(
-      plan.rate_limit(
-        seeds,
-        record.id,
-        full.timeline_of(at),
-        full.dropout_curve,
-        full.stretches_of(at),
-        record.outcome.upper(),
-      )
-    )
+    limits.push(full.stay_of(at).rate_limit(seeds, record.id, record.outcome.upper()))
   }
 
   rate = rate_for(unfinished_share, full.records.size, limits)
@@ -255,15 +241,11 @@ pub fn Study.chance_of_staying(self, id: Int, age: F64) -> Probability fails Pro
 
   at = @records.partition_point(record => record.id < id)
   if at == @records.size or @records[at].id != id { fail :no_record(id) }
-  @plan.chance_of_staying(@timeline_of(at), @dropout_curve, @stretches_of(at), age)
+  @stay_of(at).chance_of_staying(age)
 }
 
-fn Study.timeline_of(self, at: Int) -> Timeline {
-  Timeline { start: @records[at].entry, is_on_paper: @is_on_paper }
-}
-
-fn Study.stretches_of(self, at: Int) -> [Stretch] {
-  if @plan.dropout.effects.is_empty() { [] } else { @stretches[at] }
+inline fn Study.stay_of(self, at: Int) -> Stay {
+  @follow_up.stay(@records[at].entry, @exposures.get(at))
 }
 
 spec fn suits(plan: Plan, trait_names: [Text]) -> Bool {
@@ -272,15 +254,19 @@ spec fn suits(plan: Plan, trait_names: [Text]) -> Bool {
 
 spec fn window_of(cohort: Cohort, plan: Plan, id: Size) -> Window {
   seeds = plan.seeds(cohort.seed)
-  timeline = Timeline { start: plan.entry_age(seeds, id), is_on_paper: plan.is_on_paper() }
+  entry = plan.entry_age(seeds, id)
+  follow_up = FollowUp(plan)
 
   // The claims only ask about studies that weren't refused.
-  stretches = plan.dropout.matched_effects(cohort.trait_names)
-      .stretches(cohort.subjects[id].traits, timeline, plan.end_age(timeline)) catch _ {
-    []
+  exposure = follow_up.exposure(
+    entry,
+    plan.dropout.matched_effects(cohort.trait_names),
+    cohort.subjects[id].traits,
+  ) catch _ {
+    Exposure.unscaled
   }
 
-  plan.window(seeds, id, timeline, Curve(plan.dropout.curve), stretches)
+  follow_up.stay(entry, exposure).window(seeds, id)
 }
 
 spec fn enters(cohort: Cohort, plan: Plan, id: Int) -> Bool {

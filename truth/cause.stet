@@ -20,10 +20,10 @@ pub fn Risk.new(cause: Cause, trait_names: [Text]) -> Risk fails Problem {
 
 // Returns the age at which a subject with these traits has accumulated `tolerance` of this risk, or
 // infinity if it never does.
-pub fn Risk.strike_age(self, traits: [History], tolerance: F64) -> F64 fails Problem {
+pub inline fn Risk.strike_age(self, traits: [History], tolerance: F64) -> F64 fails Problem {
   var left = tolerance
 
-  // This only saves time.
+  // The loop below would give the same age, but a constant risk would take half as long again.
   if @effects.is_empty() {
     return Stretch { from: 0.0, until: forever, scale: 1.0 }.strike(@curve, rate: 1.0, edit left)
       else forever

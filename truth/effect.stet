@@ -2,7 +2,6 @@
 
 import ../common/numbers { NonNegative, Positive, forever }
 import ../common/problem { Problem }
-import ../common/timeline { Timeline }
 import ./scale { Scale, Term, Terms }
 import ./stretch { Stretch }
 import ./traits { History }
@@ -45,27 +44,4 @@ pub inline fn Effects.stretch(self, from: F64, until: F64, log_scale: F64) -> St
   }
 
   Stretch { from, until, scale: log_scale.exp() }
-}
-
-// Returns the stretches up to an age, for a risk whose clock starts with this timeline. There are
-// none if it has no effects.
-pub fn Effects.stretches(self, traits: [History], timeline: Timeline, end: F64) -> List<Stretch>
-    fails Problem {
-  if @terms.is_empty() { return [] }
-
-  // Each clock keeps its own place, since going from one to the other and back could round across
-  // a change. `age` is that of the last change in a trait.
-  start = timeline.start
-  var stretches = List<Stretch>(), scale = Scale(@terms, traits, start), from = 0.0, age = start
-  while age < end and timeline.age_after(from) < end {
-    log_scale = scale.log_at(age, time: from)
-    change = scale.next_change()
-    until = min(scale.next_bound(), change - start)
-    if from < until { stretches.push(@stretch(from, until, log_scale)) }
-
-    if until == change - start { age = change }
-    from = until
-  }
-
-  stretches
 }
