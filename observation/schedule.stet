@@ -98,7 +98,7 @@ fn Schedule.next_made(self, number: Int, age: F64) -> F64 {
 // Returns the ages of a block's inspections that aren't missed, apart from the first and the
 // closing one. It skips each run of misses in one draw, since the length of a run is geometric.
 fn Schedule.made_in(self, block: Int) -> List<F64> {
-  seed = @seed.child(2 * block + 1)
+  seed = @miss_seed(block)
   limit = min((block + 1) * @block_size, @closing)
   var ages = List<F64>(), number = max(block * @block_size, 1)
   while number < limit {
@@ -122,12 +122,17 @@ inline fn Schedule.age_of(self, number: Int) -> F64 {
   age = if jitter == 0.0 {
     @timeline.due_after(period * F64(number))
   } else {
-    shift = jitter / period * (2.0 * @seed.child(2 * number).uniform() - 1.0)
+    shift = jitter / period * (2.0 * @jitter_seed(number).uniform() - 1.0)
     @timeline.start + period * (F64(number) + shift)
   }
 
   if age < @end - @closing_margin(age) { age } else { @end }
 }
+
+// Jitters take the even children of the subject's seed, and misses the odd ones. They mustn't meet,
+// or whether an inspection is missed would share its random numbers with how late one is.
+inline fn Schedule.jitter_seed(self, number: Int) -> Seed { @seed.child(2 * number) }
+inline fn Schedule.miss_seed(self, block: Int) -> Seed { @seed.child(2 * block + 1) }
 
 fn Schedule.is_due_at_end(self, number: Int) -> Bool {
   due = @timeline.due_after(@inspections.period * F64(number))

@@ -13,6 +13,32 @@ pub type Formula =
   | log_logistic(shape: F64, median: F64)
   | log_normal(median: F64, sigma: F64)
 
+// Each formula below switches to another where a float would overflow or lose digits. Both are
+// accurate on either side of a switch, so no two of these limits have to agree. But moving one
+// changes the last digits of what a seed draws.
+
+// Subtracting two areas that are closer than this loses five digits or more, an error of 1e-11.
+// Going by the slope at the middle is off by about the square of the gap, which is as much here.
+const nearly_equal = 0.99999
+
+// 1 + exp(-x) rounds to 1 from about 37 on. So beyond this, ln(1 + exp(x)) is just x or exp(x).
+const far_logit = 40.0
+
+// exp(area) - 1 rounds to the area under about 1e-16. Any limit will do that's between that and
+// 1e-308, where a float starts to lose digits.
+const tiny_area = 1e-20
+
+// The normal's tail underflows past z = 37.5. Its asymptotic series takes over just before, where
+// the first term that it leaves out is 3e-13. The area and its slope share this limit, since
+// neither may use the series much sooner, nor the plain tail much later.
+const far_tail = 35.0
+
+// z * z overflows past 1e154, and from about 1e9 it's all that counts in the series.
+const huge_z = 1e100
+
+// exp overflows past 709.8, and long before that it makes no difference to subtract 1.
+const huge_power = 700.0
+
 // Returns the area under the curve between two ages. If they're close, or the curve has faded, that
 // would be lost in the rounding of its area from birth, and yet an effect may scale it up again.
 pub inline fn Formula.area_between(self, from: F64, until: F64) -> Wide {
@@ -26,7 +52,7 @@ pub inline fn Formula.area_between(self, from: F64, until: F64) -> Wide {
       slope: ratio => ratio.pow(shape).times(Wide(shape)),
     )
     :gompertz(rate, growth) =>
-      growth_by(growth, from).times(Wide(rate)).times(grown(growth, until - from))
+      growth_factor(growth, from).times(Wide(rate)).times(growth_integral(growth, until - from))
     :log_logistic(shape, median) => area_gained(
       from,
       until,
@@ -49,8 +75,8 @@ pub inline fn Formula.age_after(self, from: F64, area: Wide) -> F64 {
   match self {
     :constant(rate) => if rate == 0.0 { forever } else { from + area.over(Wide(rate)).float() }
     :weibull(shape, scale) => @from_birth(from, area).pow(1.0 / shape).times(Wide(scale)).float()
-    :gompertz(rate, growth) =>
-      from + time_to_grow(growth, area.over(growth_by(growth, from).times(Wide(rate))))
+    :gompertz(rate, growth) => from
+      + time_of_growth_integral(growth, area.over(growth_factor(growth, from).times(Wide(rate))))
     :log_logistic(shape, median) =>
       Wide.exp(logistic_log_ratio(@from_birth(from, area), shape)).times(Wide(median)).float()
     :log_normal(_, _) =>
@@ -78,7 +104,7 @@ inline fn area_gained(
 
   ratio = Wide(from).over(Wide(center))
   before = area(ratio)
-  if not through.times(Wide(0.99999)).is_under(before) { return through.minus(before) }
+  if not through.times(Wide(nearly_equal)).is_under(before) { return through.minus(before) }
 
   width = Wide(until - from).over(Wide(from)).log1p()
   slope(ratio.times(Wide.exp(width / 2.0))).times(Wide(width))
@@ -87,24 +113,24 @@ inline fn area_gained(
 // Returns ln(1 + ratio^shape).
 fn logistic_area(log_ratio: F64, shape: F64) -> Wide {
   x = shape * log_ratio
-  if x < -40.0 { return Wide.exp(x) }
-  if x > 40.0 { return Wide(shape).times(Wide(log_ratio)) }
+  if x < -far_logit { return Wide.exp(x) }
+  if x > far_logit { return Wide(shape).times(Wide(log_ratio)) }
   Wide(if x > 0.0 { x + (-x).exp().log1p() } else { x.exp().log1p() })
 }
 
 // The inverse of `logistic_area`.
 fn logistic_log_ratio(area: Wide, shape: F64) -> F64 {
   x = area.float()
-  if x < 1e-20 { return area.ln() / shape }
-  if x > 40.0 { return area.over(Wide(shape)).float() }
+  if x < tiny_area { return area.ln() / shape }
+  if x > far_logit { return area.over(Wide(shape)).float() }
   (x + (-(-x).expm1()).ln()) / shape
 }
 
 // Returns `normal_risk` of log_ratio / sigma, even where that's beyond a float.
 inline fn normal_area(log_ratio: F64, sigma: F64) -> Wide {
   z = log_ratio / sigma
-  if z < -35.0 { return Wide.exp(-normal_risk(-z)) }
-  if z > 1e100 {
+  if z < -far_tail { return Wide.exp(-normal_risk(-z)) }
+  if z > huge_z {
     return Wide(log_ratio).over(Wide(sigma)).pow(2.0).times(Wide(0.5))
   }
 
@@ -114,7 +140,7 @@ inline fn normal_area(log_ratio: F64, sigma: F64) -> Wide {
 // The derivative of `normal_area`.
 fn normal_slope(log_ratio: F64, sigma: F64) -> Wide {
   z = log_ratio / sigma
-  rate = if z < 35.0 {
+  rate = if z < far_tail {
     Wide.exp(normal_risk(z) - z * z / 2.0).over(Wide(math.tau.sqrt()))
   } else {
     Wide(log_ratio / (1.0 + tail_correction(z))).over(Wide(sigma))
@@ -125,8 +151,8 @@ fn normal_slope(log_ratio: F64, sigma: F64) -> Wide {
 
 // Returns -ln of the chance that a standard normal number is over z.
 fn normal_risk(z: F64) -> F64 {
-  // The tail soon underflows, so this uses its asymptotic series (Abramowitz and Stegun 26.2.12).
-  if z >= 35.0 {
+  // This is the series in Abramowitz and Stegun, 26.2.12.
+  if z >= far_tail {
     return z * z / 2.0 + (z * math.tau.sqrt()).ln() - tail_correction(z).log1p()
   }
 
@@ -140,19 +166,21 @@ fn tail_correction(z: F64) -> F64 {
 }
 
 // Returns exp(growth * age).
-inline fn growth_by(growth: F64, age: F64) -> Wide {
+inline fn growth_factor(growth: F64, age: F64) -> Wide {
   if age == 0.0 { Wide(1.0) } else { Wide.exp(growth * age) }
 }
 
 // Returns the integral of exp(growth * t) from 0 to this time.
-inline fn grown(growth: F64, time: F64) -> Wide {
+inline fn growth_integral(growth: F64, time: F64) -> Wide {
   power = growth * time
   if growth == 0.0 or is_negligible(power) { return Wide(time) }
-  (if power > 700.0 { Wide.exp(power) } else { Wide(power.expm1().abs()) }).over(Wide(growth.abs()))
+  (if power > huge_power { Wide.exp(power) } else { Wide(power.expm1().abs()) }).over(
+    Wide(growth.abs())
+  )
 }
 
-// The inverse of `grown`.
-inline fn time_to_grow(growth: F64, area: Wide) -> F64 {
+// The inverse of `growth_integral`.
+inline fn time_of_growth_integral(growth: F64, area: Wide) -> F64 {
   change = area.times(Wide(growth.abs()))
   if is_negligible(change.float()) { return area.float() }
   if growth > 0.0 { return change.log1p() / growth }

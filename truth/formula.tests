@@ -1,10 +1,10 @@
 // hazard.tests compares each formula's area with its height, and with its inverse.
 
 test "the log-normal's far tail goes on smoothly" {
-  expect normal_risk(35.0).is_near(normal_risk(F64(35).nextafter(0.0)), 1e-11)
-  expect normal_slope(35.0, 1.0)
+  expect normal_risk(far_tail).is_near(normal_risk(far_tail.nextafter(0.0)), 1e-11)
+  expect normal_slope(far_tail, 1.0)
     .float()
-    .is_near(normal_slope(F64(35).nextafter(0.0), 1.0).float(), 1e-10)
+    .is_near(normal_slope(far_tail.nextafter(0.0), 1.0).float(), 1e-10)
   expect normal_risk(40.0).is_near(804.608442013754, 1e-9)
   expect normal_risk(-10.0).is_near(7.619853024160527e-24, 1e-36)
 }

@@ -38,8 +38,9 @@ pub type Scale {
   changes: Heap<Upcoming> = Heap(),
   // The sum of the terms that are in force.
   log: F64 = 0.0,
-  // The sizes of all that's been rounded since that sum was last added up afresh.
-  wear: F64 = 0.0,
+  // How far rounding may have moved that sum since it was last added up afresh, in units of a
+  // float's epsilon.
+  error_bound: F64 = 0.0,
 }
 
 // `change` is a position in the trait's changes.
@@ -84,7 +85,7 @@ pub inline fn Scale.log_at(edit self, age: F64, time: F64) -> F64 {
 
   // Rounding builds up, and one huge term that comes and goes would wipe out the rest. Unless
   // there's one of those, this is rare enough to cost about one term for each change.
-  if not (@wear <= 1000.0 * F64(@terms.all.size)) { @add_afresh() }
+  if not (@error_bound <= 1000.0 * F64(@terms.all.size)) { @add_afresh() }
   @log
 }
 
@@ -108,11 +109,11 @@ inline fn Scale.pass_change(edit self, passed: Upcoming) {
 
 inline fn Scale.add(edit self, log: F64) {
   @log += log
-  @wear += log.abs() + @log.abs()
+  @error_bound += log.abs() + @log.abs()
 }
 
 fn Scale.add_afresh(edit self) {
-  (@log, @wear) = (0.0, 0.0)
+  (@log, @error_bound) = (0.0, 0.0)
   for term in @terms.all {
     if term.is_in_force(@time) { @log += @log_of(term) }
   }
