@@ -36,10 +36,12 @@ inline fn first_age_reaching(low: F64, share_by: fn(F64) -> F64) -> F64 {
       Int((last - first) / 2)
     }
 
-    // An end that stays twice running counts half, or the guesses would all fall on one side.
     age = F64.from_ordered_bits(first + u64(step))
     share = share_by(age)
     is_reached = share >= 1.0
+
+    // If the same end moves twice running, both gaps are halved. The moving end's is replaced
+    // below, so only the other counts half. Without that, the guesses would all fall on one side.
     if is_guess and is_reached == was_reached { (short, over) = (short / 2.0, over / 2.0) }
     if is_reached {
       (after, over) = (age, share - 1.0)

@@ -150,7 +150,8 @@ test "raising a subject's risk never makes it leave later, and a ratio of 1 chan
   }
 }
 
-// Adds up the risk of dropout in small steps, from the ticket's words.
+// Adds up the risk of dropout in small steps: the rate, times the curve, times each effect that's
+// in force, by its trait's true value at that age.
 fn plain_chance(cohort: Cohort, dropout: Dropout, id: Size, entry: F64, time: F64) -> F64 {
   var risk = 0.0
   for tick in 0..1000 {

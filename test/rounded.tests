@@ -65,15 +65,19 @@ test "an interval keeps a lifetime that rounding to the nearest would leave out"
   ) == "0,1,4,Inf,outlasted,,0.123456"
 }
 
-test "an inspection that's a float past a round age is rounded up, as a lifetime may be there" {
-  cohort = cohort_of(step_at(0.3, after: 1e300), load)
-  expect cohort.subjects[0].lifetime() == 0.30000000000000004
-  plan = Plan { end: :at_age(1.0), inspections: Inspections { period: 0.1 } }
-  expect row_of(Study(cohort, plan), :decimals(1)) == "0,0.0,0.3,0.4,failed_between,a,0.123456"
+// One subject, which fails at the first float after 0.3.
+const just_past = cohort_of(step_at(0.3, after: 1e300), load)
 
+test "an inspection on paper is exactly at its round age, and so before a failure a float later" {
+  expect just_past.subjects[0].lifetime() == 0.30000000000000004
+  plan = Plan { end: :at_age(1.0), inspections: Inspections { period: 0.1 } }
+  expect row_of(Study(just_past, plan), :decimals(1)) == "0,0.0,0.3,0.4,failed_between,a,0.123456"
+}
+
+test "an inspection that's a float past a round age is rounded up, as a lifetime may be there" {
   // This plan's ages aren't added on paper.
-  study = Study(cohort, Plan { ..plan, end: :at_age(2.0 / 3.0) })
-  expect row_of(study, :decimals(1)) == "0,0.0,0.2,0.4,failed_between,a,0.123456"
+  plan = Plan { end: :at_age(2.0 / 3.0), inspections: Inspections { period: 0.1 } }
+  expect row_of(Study(just_past, plan), :decimals(1)) == "0,0.0,0.2,0.4,failed_between,a,0.123456"
 }
 
 test "an exact failure lies between lower and upper, which are equal only if it's round" {

@@ -24,7 +24,7 @@ const samples: List<Hazard> = [
   :sum([:weibull(shape: 0.5, scale: 9.0), :constant(0.02), :gompertz(rate: 0.001, growth: 0.7)]),
 ]
 
-// The textbook formula for each curve's height, which the package itself never works out.
+// The textbook formula for each curve's height. It shares no code with the areas that it checks.
 fn height(hazard: Hazard, age: F64) -> F64 {
   match hazard {
     :constant(rate) => rate
