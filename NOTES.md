@@ -26,9 +26,6 @@
     `:at` an age, and that age, its end and any period all have to have at most 9 decimals.
 
 ## Other rules
-- A lifetime that's too long for a 64-bit float counts as never failing.
-- If two causes strike at the same age, the one that's listed first wins. That's so even where only a
-  float's precision makes the ages the same.
 - A failure at the very age of entry is left out. One at the very age of an inspection, of dropout or
   of the study's end counts as coming first.
 - A failure isn't seen if the subject drops out before the next inspection. The record ends at the
@@ -38,14 +35,9 @@
   that's due after the end may come before it, by its jitter.
 - Effects of one trait whose ages overlap multiply. An effect holds from `from` up to, but not at,
   `until`.
-- Traits don't depend on failure, so a history can go on past it.
 - A reading of a measured trait includes a change at that very age.
 - Dropout keeps its order among the ages on paper. If its risk begins at the time of an inspection or
   of the end, every subject is still there for that.
-- Traits that scale a risk by more than exp(705) or less than exp(-705), before that cause would have
-  struck, are refused. So are more than 2^53 inspections of one subject.
-- Effects that scale dropout beyond those limits are refused for any subject that enters, from its
-  entry up to, but not at, the study's end. That's so even if it fails or leaves first.
 - Asking for the chance of staying to an age that's NaN panics.
 - Tuning ignores the rate that the plan came with, and rounds half a record up. That's in floating
   point, where 0.145 of 100 records is just under 14.5.
