@@ -30,7 +30,7 @@ pub inline fn Drawing.mean_rate_and_time(self, index: Int) -> (F64, F64) {
 // Returns the area from birth to this age. It adds one piece at a time in plain floats, which needs
 // nothing to be made ready, but may overflow or underflow. So an area that an effect will scale has
 // to come from Blocks instead.
-pub inline fn Drawing.accumulated(self, age: F64) -> Wide {
+pub fn Drawing.accumulated(self, age: F64) -> Wide {
   first = @piece(0)
   if age <= first.until { return first.area(0.0, age) }
 
